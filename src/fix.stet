@@ -1,0 +1,96 @@
+// Judges the fix that a set of bearings gives at one place. Lengths are in metres.
+import vectors { Vec2 }
+import extra/space
+
+// The acute angle between two lines, in tenths of a degree.
+pub type Crossing = Int where 0 <= it <= 900
+
+// One tower's view of an animal. `actual` leads from the tower to the animal, and `measured` is
+// that vector as the terrain has turned it. Both are zero for an animal at the foot of the tower.
+pub data Bearing { actual: Vec2<F64>, measured: Vec2<F64> }
+
+// What one pair of bearings gives: the angle at which they cross, and the expected error.
+pub data Fix { crossing: Crossing, error: F64 }
+
+pub data Quality =
+  | out_of_reach     // Fewer than two towers reach the place.
+  | unsafe_crossing  // No pair of bearings crosses at a safe angle.
+  | usable(Fix)      // This is the best pair's fix.
+
+pub fn Quality.is_hatched(self) -> Bool { self is not :usable(_) }
+
+// Bearings that point at each other are as parallel as two that point the same way.
+pub fn crossing_of(a: Bearing, b: Bearing) -> Crossing {
+  degrees = space.signed_angle_between(a.measured, b.measured).abs().to_degrees()
+  acute = min(degrees, 180.0 - degrees)
+  (acute * 10.0).round().to_int(0, 900) else panic("a bearing isn't finite")
+}
+
+// Returns the root mean square distance from the animal to where two bearings meet, if each has a
+// random error whose standard deviation is `spread` radians. It's infinite if they never meet.
+pub fn expected_error(a: Bearing, b: Bearing, spread: F64) -> F64 {
+  area = a.measured.cross(b.measured).abs()
+  if area == 0.0 { return F64.infinity() }
+
+  // The bias moves the point where the lines meet, and the random error scatters fixes around it.
+  pull = b.measured * a.actual.cross(a.measured) - a.measured * b.actual.cross(b.measured)
+  shift = pull.length() / area
+  sine = area / (a.actual.length() * b.actual.length())
+  scatter = spread * (a.actual.length_squared() + b.actual.length_squared()).sqrt() / sine
+  shift.hypot(scatter)
+}
+
+// Returns the fix of the pair that crosses nearest to a right angle. A tie goes to the smaller
+// error, so that the order of the towers doesn't matter.
+fn best_fix(bearings: [Bearing], spread: F64) -> Fix? {
+  claim (result is none) == (bearings.size < 2)
+  claim if result is some(fix) {
+    every j in 0..bearings.size {
+      every i in 0..j { crossing_of(bearings[i], bearings[j]) <= fix.crossing }
+    }
+  }
+
+  claim if result is some(fix) {
+    any j in 0..bearings.size {
+      any i in 0..j { crossing_of(bearings[i], bearings[j]) == fix.crossing }
+    }
+  }
+
+  var best: Fix? = none
+  for j in 0..bearings.size {
+    invariant all_cross_below(bearings[..j], (best?.crossing else -1) + 1)
+
+    for i in 0..j {
+      invariant all_cross_below(bearings[..j], (best?.crossing else -1) + 1)
+      invariant every k in 0..i {
+        crossing_of(bearings[k], bearings[j]) <= (best?.crossing else -1)
+      }
+
+      crossing = crossing_of(bearings[i], bearings[j])
+      if best is some(held) and crossing < held.crossing { continue }
+      error = expected_error(bearings[i], bearings[j], spread)
+      if best is some(held) and crossing == held.crossing and error >= held.error { continue }
+      best = Fix { crossing, error }
+    }
+  }
+
+  best
+}
+
+pub spec fn all_cross_below(bearings: [Bearing], threshold: Int) -> Bool {
+  every j in 0..bearings.size {
+    every i in 0..j { crossing_of(bearings[i], bearings[j]) < threshold }
+  }
+}
+
+// `bearings` has one bearing for each tower that reaches the place.
+pub fn assess(bearings: [Bearing], spread: F64, threshold: Crossing) -> Quality {
+  claim result.is_hatched() == (bearings.size < 2 or all_cross_below(bearings, threshold))
+  claim (result is :out_of_reach) == (bearings.size < 2)
+
+  // Nobody is shown an error that rests on an unsafe crossing.
+  claim if result is :usable(fix) { fix.crossing >= threshold }
+
+  fix = best_fix(bearings, spread) else return :out_of_reach
+  if fix.crossing < threshold { :unsafe_crossing } else { :usable(fix) }
+}
