@@ -1,0 +1,58 @@
+// A proposed layout of towers in a valley, and the quality of a fix at any point of it. Lengths are
+// in metres, x runs east and y runs north.
+import vectors { Vec2, vec2 }
+import extra/perlin
+import extra/space
+import ./fix { Bearing, Crossing, Quality }
+
+// These two ranges are wider than any valley, and keep the noise and the geometry finite.
+pub type Coordinate = F64 where -1e9 <= it <= 1e9
+pub type Length = F64 where 0.001 <= it <= 1e9, "must be from 0.001 to 1e9 metres"
+
+pub type Degrees = F64 where 0.0 <= it <= 90.0, "must be from 0 to 90 degrees"
+
+pub data Tower { x: Coordinate, y: Coordinate }
+
+pub fn Tower.position(self) -> Vec2<F64> { vec2<F64>(@x, @y) }
+
+// The hills, as a smooth field of bearing bias. `hill_size` is about the distance between peaks.
+pub data Terrain { seed: u64, max_bias: Degrees, hill_size: Length }
+
+// Returns the bias in degrees, counterclockwise.
+fn Terrain.bias_at(self, point: Vec2<F64>) -> F64 {
+  noise = perlin.Noise { grid_spacing: @hill_size, seed: @seed, octaves: 2 }
+  @max_bias * noise.sample(point.x, point.y)
+}
+
+// The bias is read halfway along the signal's path. If it were read at the animal, every tower's
+// bearing would turn by the same angle, although their signals cross different ground.
+fn Terrain.bearing(self, tower: Tower, animal: Vec2<F64>) -> Bearing {
+  actual = animal - tower.position()
+  bias = @bias_at(tower.position().mix(animal, 0.5))
+  Bearing { actual, measured: actual.rotate(space.direction_from_degrees(bias)) }
+}
+
+pub data Site {
+  towers: List<Tower>,
+  range: Length,
+  bearing_error: Degrees,  // This is the standard deviation of a bearing's random error.
+  threshold: Crossing,
+  terrain: Terrain,
+}
+
+fn Site.reaches(self, tower: Tower, point: Vec2<F64>) -> Bool {
+  (point - tower.position()).length() <= @range
+}
+
+fn Site.bearings_of(self, point: Vec2<F64>) -> List<Bearing> {
+  @towers.filter(tower => @reaches(tower, point)).map(tower => @terrain.bearing(tower, point))
+}
+
+pub fn Site.quality_at(self, point: Vec2<F64>) -> Quality uses nothing {
+  spec in_reach = @towers.count(tower => @reaches(tower, point))
+  claim result.is_hatched()
+    == (in_reach < 2 or fix.all_cross_below(@bearings_of(point), @threshold))
+  claim (result is :out_of_reach) == (in_reach < 2)
+
+  fix.assess(@bearings_of(point), @bearing_error.to_radians(), @threshold)
+}

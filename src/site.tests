@@ -1,0 +1,88 @@
+const flat = Terrain { seed: 0, max_bias: 0.0, hill_size: 1000.0 }
+
+fn hills(seed: u64) -> Terrain { Terrain { seed, max_bias: 3.0, hill_size: 1000.0 } }
+
+fn site_of(towers: [Tower], terrain: Terrain, range: Length = 1000.0) -> Site {
+  Site { towers, range, bearing_error: 2.0, threshold: 300, terrain }
+}
+
+// With so few spots, towers often share one, line up, or stand on the animal.
+type Step = Int where 0 <= it <= 6
+data Spot { east: Step, north: Step }
+
+fn Spot.point(self) -> Vec2<F64> { vec2(F64(@east * 200), F64(@north * 200)) }
+fn Spot.tower(self) -> Tower { Tower { x: @point().x, y: @point().y } }
+
+test "a tower reaches as far as its range, and no further" {
+  site = site_of([Tower { x: 0.0, y: 0.0 }, Tower { x: 1200.0, y: 0.0 }], flat)
+  expect site.quality_at(vec2(600.0, 800.0)) is :usable(_)
+  expect site.quality_at(vec2(600.0, 800.001)) is :out_of_reach
+}
+
+test "on flat ground, the error is the textbook's" {
+  site = site_of([Tower { x: -300.0, y: 0.0 }, Tower { x: 0.0, y: -400.0 }], flat)
+  :usable(found) = site.quality_at(vec2(0.0, 0.0)) else panic("it's hatched")
+  expect found.crossing == 900
+  expect found.error.is_near(17.453, 0.001)  // This is 2 degrees at 500 m.
+}
+
+// Works from compass directions, where the code works from vectors.
+fn model_is_hatched(towers: [Spot], animal: Spot, terrain: Terrain, threshold: Int) -> Bool {
+  var in_reach = 0, directions = List<F64>()
+  for tower in towers {
+    (east, north) = (animal.east - tower.east, animal.north - tower.north)
+    if east * east + north * north > 25 { continue }
+    in_reach += 1
+    if tower == animal { continue }
+    halfway = vec2(F64((animal.east + tower.east) * 100), F64((animal.north + tower.north) * 100))
+    directions.push(F64(north).atan2(F64(east)) + terrain.bias_at(halfway).to_radians())
+  }
+
+  var best = 0.0
+  for a in directions {
+    for b in directions { best = max(best, (a - b).sin().abs().asin().to_degrees()) }
+  }
+
+  in_reach < 2 or (best * 10.0).round() < F64(threshold)
+}
+
+test "the hatching matches a plain model" (
+  towers: List<Spot>,
+  animal: Spot,
+  threshold: Crossing,
+  seed: u64?,
+) {
+  terrain = seed.map(n => hills(n)) else flat
+  site = Site { ..site_of(towers.map(spot => spot.tower()), terrain), threshold }
+  expect site.quality_at(animal.point()).is_hatched()
+    == model_is_hatched(towers, animal, terrain, threshold)
+}
+
+test "the order of the towers doesn't matter" (spots: List<Spot>, animal: Spot, seed: u64?) {
+  terrain = seed.map(n => hills(n)) else flat
+  towers = spots.map(spot => spot.tower())
+  expect site_of(towers, terrain).quality_at(animal.point())
+    == site_of(towers.reversed(), terrain).quality_at(animal.point())
+}
+
+test "the bias is smooth, uses most of its range, and depends on the seed" {
+  across = List.filled_by(5000, n => hills(7).bias_at(vec2(F64(n * 5), 130.0)))
+  expect across.all(bias => bias.abs() <= 3.0)
+  expect across.any(bias => bias > 1.5) and across.any(bias => bias < -1.5)
+  for n in 1..across.size { expect across[n].is_near(across[n - 1], 0.2) }
+  expect hills(8).bias_at(vec2(500.0, 130.0)) != across[100]
+}
+
+test "the extremes of every range give an error that's a number" {
+  (far, tiny) = (each(1e9, 0.001), 1e-300)
+  towers = [Tower { x: -far, y: 0.0 }, Tower { x: tiny, y: far }, Tower { x: far, y: tiny }]
+  terrain = Terrain {
+    seed: u64.max_value(),
+    max_bias: each(0.0, 90.0),
+    hill_size: each(0.001, 1e9),
+  }
+
+  site = Site { towers, range: 1e9, bearing_error: each(0.0, 90.0), threshold: 0, terrain }
+  :usable(found) = site.quality_at(vec2(0.0005, 0.0005)) else panic("it's hatched")
+  expect found.error >= 0.0
+}
