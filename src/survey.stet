@@ -1,0 +1,32 @@
+// The quality of a fix in every cell of a grid.
+import parallel
+import vectors { Vec2, vec2 }
+import ./fix { Quality }
+import ./site { Length, Site }
+
+// This limit keeps a picture's size in bytes within an Int.
+pub type Side = Int where 1 <= it <= 1_000_000
+
+// Square cells, with the grid's south-west corner at (0, 0). They're numbered like a picture's
+// pixels, in rows from the north-west corner.
+pub data Grid { columns: Side, rows: Side, cell_size: Length }
+
+pub fn Grid.centre_of(self, cell: Int) -> Vec2<F64> {
+  (column, row) = (cell % @columns, cell / @columns)
+  vec2(F64(column) + 0.5, F64(@rows - row) - 0.5) * @cell_size
+}
+
+pub type Survey { pub readonly grid: Grid, pub readonly cells: List<Quality> }
+  claim @cells.size == @grid.columns * @grid.rows
+
+// Judges each cell at its centre.
+pub fn Survey.new(site: Site, grid: Grid) -> Survey uses nothing {
+  claim identical(result.grid, grid)
+  claim every cell, quality in result.cells {
+    identical(quality, site.quality_at(grid.centre_of(cell)))
+  }
+
+  cells =
+    parallel.filled_by(grid.columns * grid.rows, cell => site.quality_at(grid.centre_of(cell)))
+  Survey { grid, cells }
+}
