@@ -1,0 +1,39 @@
+import ./site { Site, Terrain, Tower }
+import ./survey { Grid }
+
+const bands = Bands { width: 10.0 }
+
+const valley = Site {
+  towers: [Tower { x: 250.0, y: 150.0 }, Tower { x: 650.0, y: 150.0 }],
+  range: 500.0,
+  bearing_error: 2.0,
+  threshold: 300,
+  terrain: Terrain { seed: 1, max_bias: 3.0, hill_size: 1000.0 },
+}
+
+const grid = Grid { columns: 10, rows: 7, cell_size: 100.0 }
+
+// Returns the colours in one cell's square.
+fn colours_in(image: Image, zoom: Zoom, column: Int, row: Int) -> Set<Colour> {
+  var colours = Set<Colour>()
+  for y in row * zoom..(row + 1) * zoom {
+    for x in column * zoom..(column + 1) * zoom { colours.add(image.pixels[y * image.width + x]) }
+  }
+
+  colours
+}
+
+test "a cell's square is its shade, or the two colours of its hatching" {
+  map = Survey(valley, grid)
+  image = draw(map, bands, 5)
+  expect (image.width, image.height) == (50, 35)
+  for cell, quality in map.cells {
+    expected: List<Colour> = match quality {
+      :out_of_reach => [out_of_reach_hatch.line, out_of_reach_hatch.ground]
+      :unsafe_crossing => [unsafe_crossing_hatch.line, unsafe_crossing_hatch.ground]
+      :usable(found) => [bands.colour_of(found.error)]
+    }
+
+    expect colours_in(image, 5, cell % 10, cell / 10) == Set.of(expected)
+  }
+}
