@@ -1,0 +1,86 @@
+// The command line.
+import cli
+import ./palette { Bands }
+import ./picture { Zoom }
+import ./site { Coordinate, Degrees, Length, Site, Terrain, Tower }
+import ./survey { Grid, Side }
+
+// Maps the expected error of radio fixes from a layout of towers. Lengths are in metres, and angles
+// in degrees. X runs east and Y runs north, from the map's south-west corner.
+pub data Options {
+  towers: List<Position>,      // where a tower stands; give this once for each
+  range: Length,               // how far a tower can hear a collar
+  bearing_error: Degrees,      // the standard deviation of a bearing
+  grid: GridSize,              // how many cells the map has
+  cell_size: Length = 25.0,    // the side of a cell
+  min_angle: MinAngle = 30.0,  // the smallest safe crossing angle, to a tenth
+  max_bias: Degrees = 3.0,     // the most that the hills bend a bearing
+  hill_size: Length = 1000.0,  // about how far apart the hills are
+  seed: u64 = 0,               // which hills to imagine
+  band_width: Length = 25.0,   // the error that each of the eight colour bands spans
+  zoom: Zoom = 4,              // the pixels along a cell's side
+  out: cli.File,               // the PPM file to write
+}
+
+pub Options is cli.Cli {
+  towers as "-t --tower X,Y",
+  range as "--range METRES",
+  bearing_error as "--bearing-error DEGREES",
+  grid as "--grid COLUMNSxROWS",
+  cell_size as "--cell-size METRES",
+  min_angle as "--min-angle DEGREES",
+  max_bias as "--max-bias DEGREES",
+  hill_size as "--hill-size METRES",
+  band_width as "--band-width METRES",
+  out as "-o --out FILE"
+}
+
+pub type MinAngle = Decimal(1) where 0 <= it <= 90, "must be from 0 to 90 degrees"
+
+pub data Position { tower: Tower }
+
+pub Position is Shown {
+  fn text(self) -> Text { "{@tower.x},{@tower.y}" }
+}
+
+pub Position is FromText {
+  misfit = "must be X,Y in metres, each from -1e9 to 1e9, such as 1200,850"
+
+  fn read(text: Str) -> Position? {
+    (x, some(y)) = text.cut(',') else return none
+    Position { tower: Tower { x: try read_coordinate(x), y: try read_coordinate(y) } }
+  }
+}
+
+fn read_coordinate(text: Str) -> Coordinate? { Coordinate.of(try text.trim().to_float()) }
+
+pub data GridSize { columns: Side, rows: Side }
+
+pub GridSize is Shown {
+  fn text(self) -> Text { "{@columns}x{@rows}" }
+}
+
+pub GridSize is FromText {
+  misfit = "must be COLUMNSxROWS, each from 1 to 1000000, such as 200x150"
+
+  fn read(text: Str) -> GridSize? {
+    (columns, some(rows)) = text.cut('x') else return none
+    GridSize { columns: try Side.of(try columns.to_int()), rows: try Side.of(try rows.to_int()) }
+  }
+}
+
+pub fn Options.site(self) -> Site {
+  Site {
+    towers: @towers.map(position => position.tower),
+    range: @range,
+    bearing_error: @bearing_error,
+    threshold: @min_angle.units,
+    terrain: Terrain { seed: @seed, max_bias: @max_bias, hill_size: @hill_size },
+  }
+}
+
+pub fn Options.map_grid(self) -> Grid {
+  Grid { columns: @grid.columns, rows: @grid.rows, cell_size: @cell_size }
+}
+
+pub fn Options.bands(self) -> Bands { Bands { width: @band_width } }
