@@ -80,3 +80,49 @@ test "a map that can't be saved exits with 1" with scenarios {
 test "whatever fails, the file is the old map or the whole new one" with scenarios {
   with_tool(() => check_all_or_nothing("{layout} --zoom 1 -o old.ppm"))
 }
+
+const flat_report = """
+  Colour       Expected error                    Cells  Share
+  #fffacd      up to 5 m                             0   0.0%
+  #fee696      up to 10 m                            0   0.0%
+  #fdc869      up to 15 m                            9  12.9%
+  #faa24b      up to 20 m                            7  10.0%
+  #f0783a      up to 25 m                            2   2.9%
+  #dc4c32      up to 30 m                            5   7.1%
+  #b82a30      up to 35 m                            0   0.0%
+  #88142e      up to 40 m                            0   0.0%
+  #480828      over 40 m                             0   0.0%
+  #3c6096 \\\\\\  best crossing below 30.0 degrees      7  10.0%
+  #aaaaaa ///  fewer than two towers reach          40  57.1%
+
+  Map           10 x 7 cells of 100 m
+  Towers        2, with a range of 500 m
+  Usable        23 of 70 (32.9%)
+  Best error    13.5 m at 350,250
+  Median error  15.3 m
+  Worst error   29.1 m at 550,550
+
+  """
+
+test "the legend and the summary go to standard output" with scenarios {
+  with_tool(() => {
+    expect run_command("{layout} --band-width 5 --max-bias 0 -o map.ppm")
+      == CommandResult { stdout: flat_report }
+  })
+}
+
+test "a layout with no usable cell has no errors to summarise" with scenarios {
+  towers = each("", "-t 250,150", "-t 250,150 -t 250,150")
+  with_tool(() => {
+    ran = run_command("{towers} --range 500 --bearing-error 2 --grid 10x7 -o map.ppm")
+    expect ran.exit_code == 0 and ran.stdout.ends_with("Usable  0 of 70 (0.0%)\n")
+  })
+}
+
+test "with a threshold of 0, the baseline is shaded and its error is unbounded" with scenarios {
+  with_tool(() => {
+    ran = run_command("{layout} --min-angle 0 --max-bias 0 -o map.ppm")
+    expect ran.stdout.contains("Usable        30 of 70")
+    expect ran.stdout.contains("Worst error   unbounded at 750,150")
+  })
+}
