@@ -11,7 +11,7 @@ fn main() -> u8 {
   chosen = cli.read<Options>("fixmap") catch e { return cli.report(e) }
   (site, bands) = (chosen.site(), chosen.bands())
   map = Survey(site, chosen.map_grid())
-  image = picture.draw(map, bands, chosen.zoom)
+  image = picture.draw(map, site.towers, bands, chosen.zoom)
 
   // Unlike io.save, this refuses /dev/stdout, where the legend would run on from the pixels.
   io.save_with(chosen.out.path(), fill: add => add(ppm.encode(image))) catch e {

@@ -94,6 +94,7 @@ const flat_report = """
   #480828      over 40 m                             0   0.0%
   #3c6096 \\\\\\  best crossing below 30.0 degrees      7  10.0%
   #aaaaaa ///  fewer than two towers reach          40  57.1%
+  A white dot in a black ring is a tower.
 
   Map           10 x 7 cells of 100 m
   Towers        2, with a range of 500 m

@@ -1,9 +1,11 @@
 // Paints a survey, with each cell as a square of pixels.
 import parallel
+import vectors { Vec2, vec2 }
 import ./fix { Quality }
 import ./palette { Bands }
 import ./ppm { Colour, Image }
-import ./survey { Survey }
+import ./site { Tower }
+import ./survey { Grid, Survey }
 
 // The pixels along a cell's side. This limit keeps a picture's size in bytes within an Int.
 pub type Zoom = Int where 1 <= it <= 1000
@@ -49,16 +51,44 @@ fn paint(quality: Quality, bands: Bands, x: Size, y: Size) -> Colour {
   }
 }
 
-pub fn draw(map: Survey, bands: Bands, zoom: Zoom) -> Image uses nothing {
+// A tower is a dot in a ring, which shows against both light and dark cells.
+const tower_dot = Colour { red: 255, green: 255, blue: 255 }
+const tower_ring = Colour { red: 0, green: 0, blue: 0 }
+
+// Returns where a tower is, in pixels from the picture's top left corner.
+fn place(tower: Tower, grid: Grid, zoom: Zoom) -> Vec2<F64> {
+  vec2(tower.x / grid.cell_size, F64(grid.rows) - tower.y / grid.cell_size) * F64(zoom)
+}
+
+fn is_near_any(point: Vec2<F64>, places: [Vec2<F64>], radius: F64) -> Bool {
+  places.any(spot => (spot - point).length_squared() <= radius * radius)
+}
+
+fn tower_colour_at(places: [Vec2<F64>], x: Size, y: Size) -> Colour? {
+  centre = vec2(F64(x) + 0.5, F64(y) + 0.5)
+  if not is_near_any(centre, places, 7.0) { return none }
+  if is_near_any(centre, places, 4.0) { tower_dot } else { tower_ring }
+}
+
+// A tower's mark leaves this pixel of each cell alone, so that it never hides a whole cell.
+fn is_cell_corner(x: Size, y: Size, zoom: Zoom) -> Bool { x % zoom == 0 and y % zoom == 0 }
+
+pub fn draw(map: Survey, towers: [Tower], bands: Bands, zoom: Zoom) -> Image uses nothing {
   claim result.width == map.grid.columns * zoom and result.height == map.grid.rows * zoom
   claim every at, pixel in result.pixels {
     (x, y) = (at % result.width, at / result.width)
-    shows(pixel, map.cells[y / zoom * map.grid.columns + x / zoom], bands)
+    is_tower = (pixel == tower_dot or pixel == tower_ring) and (x % zoom > 0 or y % zoom > 0)
+    is_tower or shows(pixel, map.cells[y / zoom * map.grid.columns + x / zoom], bands)
   }
 
+  places = towers.map(tower => place(tower, map.grid, zoom))
   (width, height) = (map.grid.columns * zoom, map.grid.rows * zoom)
   pixels = parallel.filled_by(width * height, at => {
     (x, y) = (at % width, at / width)
+    if not is_cell_corner(x, y, zoom) and tower_colour_at(places, x, y) is some(mark) {
+      return mark
+    }
+
     paint(map.cells[y / zoom * map.grid.columns + x / zoom], bands, x, y)
   })
 

@@ -1,5 +1,4 @@
-import ./site { Site, Terrain, Tower }
-import ./survey { Grid }
+import ./site { Site, Terrain }
 
 const bands = Bands { width: 10.0 }
 
@@ -25,7 +24,7 @@ fn colours_in(image: Image, zoom: Zoom, column: Int, row: Int) -> Set<Colour> {
 
 test "a cell's square is its shade, or the two colours of its hatching" {
   map = Survey(valley, grid)
-  image = draw(map, bands, 5)
+  image = draw(map, [], bands, 5)
   expect (image.width, image.height) == (50, 35)
   for cell, quality in map.cells {
     expected: List<Colour> = match quality {
@@ -35,5 +34,25 @@ test "a cell's square is its shade, or the two colours of its hatching" {
     }
 
     expect colours_in(image, 5, cell % 10, cell / 10) == Set.of(expected)
+  }
+}
+
+test "a tower is marked where it stands, and nothing further off changes" {
+  map = Survey(valley, grid)
+  plain = draw(map, [], bands, 10)
+  marked = draw(map, [Tower { x: 250.0, y: 150.0 }, Tower { x: -1e9, y: 1e9 }], bands, 10)
+  expect marked.pixels[55 * 100 + 25] == tower_dot
+  expect marked.pixels[55 * 100 + 31] == tower_ring
+  for at, pixel in marked.pixels {
+    if (at % 100 - 25).abs() > 7 or (at / 100 - 55).abs() > 7 { expect pixel == plain.pixels[at] }
+  }
+}
+
+test "a tower's mark never hides a whole cell" {
+  (map, zoom) = (Survey(valley, grid), each(1, 2, 4))
+  (plain, marked) = (draw(map, [], bands, zoom), draw(map, valley.towers, bands, zoom))
+  for cell in 0..map.cells.size {
+    expect colours_in(marked, zoom, cell % 10, cell / 10)
+      .has_any(colours_in(plain, zoom, cell % 10, cell / 10))
   }
 }

@@ -114,5 +114,5 @@ fn located(map: Survey, entry: (F64, Int)) -> Text {
 }
 
 pub fn describe(map: Survey, site: Site, bands: Bands) -> Text {
-  "{legend(map, site, bands)}\n{summary(map, site)}"
+  "{legend(map, site, bands)}A white dot in a black ring is a tower.\n\n{summary(map, site)}"
 }
