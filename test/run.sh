@@ -1,0 +1,41 @@
+#!/bin/sh
+# Runs the built program, $PROGRAM, in an empty folder.
+set -eu
+
+fail() { echo "$1"; exit 1; }
+
+layout='-t 1500,1200 -t 3300,1300 -t 2400,2400 --range 2400 --bearing-error 2'
+
+# README's example gives this same file on every run and every machine.
+for name in first second; do
+  "$PROGRAM" $layout --grid 200x150 --seed 7 -o $name.ppm > $name.txt
+  [ "$(cksum < $name.ppm)" = '686495125 1440015' ] || fail "$name.ppm isn't the recorded map"
+done
+cmp first.txt second.txt
+
+# At one pixel to a cell, the legend's count for each shade is that of its pixels in the file.
+"$PROGRAM" $layout --grid 200x150 --zoom 1 -o small.ppm > legend
+tail -c 90000 small.ppm | od -An -v -tx1 | tr -d ' \n' | fold -w 6 > pixels
+grep -E '^#.* (up to|over) ' legend | tr -d '#,' | awk '{ print $1, $(NF - 1) }' > counts
+[ "$(wc -l < counts)" -eq 9 ] || fail "the legend doesn't have nine shades"
+while read -r colour count; do
+  [ "$(grep -c "$colour" pixels)" -eq "$count" ] || fail "the legend miscounts #$colour"
+done < counts
+
+# A large map, and the longest sides, have exactly the bytes that their headers promise.
+check_size() {
+  "$PROGRAM" $layout --grid "$1x$2" --cell-size 2.5 --zoom "$3" -o large.ppm > legend
+  width=$(($1 * $3))
+  height=$(($2 * $3))
+  printf 'P6\n%s %s\n255\n' $width $height > header
+  head -n 3 large.ppm | cmp - header
+  [ "$(wc -c < large.ppm)" -eq $(($(wc -c < header) + 3 * width * height)) ] || fail "wrong size: $*"
+}
+check_size 2000 1500 2
+check_size 1000000 1 1
+check_size 1 1000000 1
+check_size 2 1 1000
+
+# The picture can't share standard output with the legend.
+if "$PROGRAM" $layout --grid 2x2 -o /dev/stdout > mixed 2> err; then fail "it wrote to stdout"; fi
+[ ! -s mixed ] || fail "it printed part of a map"
