@@ -1,9 +1,10 @@
 # Notes
 
 ## Open questions
-- **Which pair is "the best pair"?** Here it's the pair that crosses nearest to a right angle, so
-  one pair decides both the hatching and the error. A nearer pair with a worse angle can have a
-  smaller error, so adding a far tower can darken a cell. It can never hatch one.
+- **Which pair is "the best pair"?** Here it's the one with the smallest expected error, among those
+  that cross at a safe angle. It could also mean the widest crossing, but that often comes from far
+  towers, and made a layout of fifty towers look worse than one of three. The hatching is the same
+  either way.
 - **Is the crossing angle that of the true bearings, or the bent ones?** Here it's the bent ones,
   since those are what a crew plots. So the seed moves the edge of the hatching a little.
 
@@ -16,3 +17,4 @@
 4. The PPM has exactly as many pixel bytes as its header promises.
 5. The same seed and layout always give the same file.
 6. The legend counts every cell once, under the colour that it has on the map.
+7. Adding a tower never hatches a cell, or raises its error.

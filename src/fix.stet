@@ -9,13 +9,10 @@ pub type Crossing = Int where 0 <= it <= 900
 // that vector as the terrain has turned it. Both are zero for an animal at the foot of the tower.
 pub data Bearing { actual: Vec2<F64>, measured: Vec2<F64> }
 
-// What one pair of bearings gives: the angle at which they cross, and the expected error.
-pub data Fix { crossing: Crossing, error: F64 }
-
 pub data Quality =
   | out_of_reach     // Fewer than two towers reach the place.
   | unsafe_crossing  // No pair of bearings crosses at a safe angle.
-  | usable(Fix)      // This is the best pair's fix.
+  | usable(F64)      // This is the best pair's expected error.
 
 pub fn Quality.is_hatched(self) -> Bool { self is not :usable(_) }
 
@@ -40,57 +37,38 @@ pub fn expected_error(a: Bearing, b: Bearing, spread: F64) -> F64 {
   shift.hypot(scatter)
 }
 
-// Returns the fix of the pair that crosses nearest to a right angle. A tie goes to the smaller
-// error, so that the order of the towers doesn't matter.
-fn best_fix(bearings: [Bearing], spread: F64) -> Fix? {
-  claim (result is none) == (bearings.size < 2)
-  claim if result is some(fix) {
-    every j in 0..bearings.size {
-      every i in 0..j { crossing_of(bearings[i], bearings[j]) <= fix.crossing }
-    }
-  }
-
-  claim if result is some(fix) {
-    any j in 0..bearings.size {
-      any i in 0..j { crossing_of(bearings[i], bearings[j]) == fix.crossing }
-    }
-  }
-
-  var best: Fix? = none
-  for j in 0..bearings.size {
-    invariant all_cross_below(bearings[..j], (best?.crossing else -1) + 1)
-
-    for i in 0..j {
-      invariant all_cross_below(bearings[..j], (best?.crossing else -1) + 1)
-      invariant every k in 0..i {
-        crossing_of(bearings[k], bearings[j]) <= (best?.crossing else -1)
-      }
-
-      crossing = crossing_of(bearings[i], bearings[j])
-      if best is some(held) and crossing < held.crossing { continue }
-      error = expected_error(bearings[i], bearings[j], spread)
-      if best is some(held) and crossing == held.crossing and error >= held.error { continue }
-      best = Fix { crossing, error }
-    }
-  }
-
-  best
-}
-
 pub spec fn all_cross_below(bearings: [Bearing], threshold: Int) -> Bool {
   every j in 0..bearings.size {
     every i in 0..j { crossing_of(bearings[i], bearings[j]) < threshold }
   }
 }
 
-// `bearings` has one bearing for each tower that reaches the place.
+// `bearings` has one bearing for each tower that reaches the place. The best pair is the safe one
+// with the smallest error, and not the widest crossing, which often comes from far towers.
 pub fn assess(bearings: [Bearing], spread: F64, threshold: Crossing) -> Quality {
   claim result.is_hatched() == (bearings.size < 2 or all_cross_below(bearings, threshold))
   claim (result is :out_of_reach) == (bearings.size < 2)
 
   // Nobody is shown an error that rests on an unsafe crossing.
-  claim if result is :usable(fix) { fix.crossing >= threshold }
+  claim if result is :usable(error) {
+    any j in 0..bearings.size {
+      any i in 0..j {
+        crossing_of(bearings[i], bearings[j]) >= threshold
+          and identical(error, expected_error(bearings[i], bearings[j], spread))
+      }
+    }
+  }
 
-  fix = best_fix(bearings, spread) else return :out_of_reach
-  if fix.crossing < threshold { :unsafe_crossing } else { :usable(fix) }
+  if bearings.size < 2 { return :out_of_reach }
+  var best: F64? = none
+  for j in 0..bearings.size {
+    for i in 0..j {
+      if crossing_of(bearings[i], bearings[j]) < threshold { continue }
+      error = expected_error(bearings[i], bearings[j], spread)
+      if best is some(held) and held <= error { continue }
+      best = error
+    }
+  }
+
+  if best is some(error) { :usable(error) } else { :unsafe_crossing }
 }

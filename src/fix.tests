@@ -37,17 +37,15 @@ test "the error grows as two bearings approach parallel, from either side" {
 test "bearings that never meet have an infinite error, even with a perfect compass" {
   other = each(bearing(0.0), bearing(180.0), bearing(45.0, distance: 0.0))
   expect assess([bearing(0.0), other], 0.0, 1) is :unsafe_crossing
-  expect assess([bearing(0.0), other], 0.0, 0)
-    == :usable(Fix { crossing: 0, error: F64.infinity() })
+  expect assess([bearing(0.0), other], 0.0, 0) == :usable(F64.infinity())
 }
 
-test "the widest crossing wins, and then the smaller error" {
-  east = bearing(0.0)
-  (near, far) = (bearing(90.0, distance: 500.0), bearing(270.0, distance: 3000.0))
-  expect best_fix([east, bearing(60.0, distance: 10.0), far], 0.01)
-    == Fix { crossing: 900, error: expected_error(east, far, 0.01) }
-  expect best_fix(each([east, near, far], [far, near, east]), 0.01)
-    == Fix { crossing: 900, error: expected_error(east, near, 0.01) }
+test "the best pair is the safe one with the smallest error" {
+  (east, near) = (bearing(0.0, distance: 100.0), bearing(40.0, distance: 100.0))
+  far = bearing(90.0, distance: 3000.0)
+  bearings = each([east, near, far], [far, near, east])
+  expect assess(bearings, 0.01, 400) == :usable(expected_error(east, near, 0.01))
+  expect assess(bearings, 0.01, 401) == :usable(expected_error(east, far, 0.01))
 }
 
 // Returns a number with a mean of 0 and a standard deviation of 1.

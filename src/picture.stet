@@ -37,7 +37,7 @@ spec fn is_hatching(colour: Colour) -> Bool {
 // Whether a pixel of this colour tells the truth about its cell.
 spec fn shows(colour: Colour, quality: Quality, bands: Bands) -> Bool {
   is_hatching(colour) == quality.is_hatched()
-    and if quality is :usable(found) { colour == bands.colour_of(found.error) } else { true }
+    and if quality is :usable(error) { colour == bands.colour_of(error) } else { true }
 }
 
 // The two hatchings slope opposite ways, so that they differ in grey too.
@@ -47,7 +47,7 @@ fn paint(quality: Quality, bands: Bands, x: Size, y: Size) -> Colour {
   match quality {
     :out_of_reach => out_of_reach_hatch.colour_at(x + y)
     :unsafe_crossing => unsafe_crossing_hatch.colour_at(x - y)
-    :usable(found) => bands.colour_of(found.error)
+    :usable(error) => bands.colour_of(error)
   }
 }
 

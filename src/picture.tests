@@ -30,7 +30,7 @@ test "a cell's square is its shade, or the two colours of its hatching" {
     expected: List<Colour> = match quality {
       :out_of_reach => [out_of_reach_hatch.line, out_of_reach_hatch.ground]
       :unsafe_crossing => [unsafe_crossing_hatch.line, unsafe_crossing_hatch.ground]
-      :usable(found) => [bands.colour_of(found.error)]
+      :usable(error) => [bands.colour_of(error)]
     }
 
     expect colours_in(image, 5, cell % 10, cell / 10) == Set.of(expected)

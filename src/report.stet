@@ -12,7 +12,7 @@ import ./survey { Survey }
 data Tally { by_shade: [Int; 9], unsafe_crossing: Int, out_of_reach: Int }
 
 spec fn has_colour(quality: Quality, bands: Bands, colour: Colour) -> Bool {
-  quality is :usable(found) and bands.colour_of(found.error) == colour
+  quality is :usable(error) and bands.colour_of(error) == colour
 }
 
 fn tally(cells: [Quality], bands: Bands) -> Tally {
@@ -28,7 +28,7 @@ fn tally(cells: [Quality], bands: Bands) -> Tally {
     match quality {
       :out_of_reach => counts.out_of_reach += 1
       :unsafe_crossing => counts.unsafe_crossing += 1
-      :usable(found) => counts.by_shade[bands.shade_of(found.error)] += 1
+      :usable(error) => counts.by_shade[bands.shade_of(error)] += 1
     }
   }
 
@@ -83,7 +83,7 @@ fn summary(map: Survey, site: Site) -> Text {
   grid = map.grid
   var errors = List<(F64, Int)>()
   for cell, quality in map.cells {
-    if quality is :usable(found) { errors.push((found.error, cell)) }
+    if quality is :usable(error) { errors.push((error, cell)) }
   }
 
   errors.sort_by(((error, _)) => error)

@@ -21,9 +21,8 @@ test "a tower reaches as far as its range, and no further" {
 
 test "on flat ground, the error is the textbook's" {
   site = site_of([Tower { x: -300.0, y: 0.0 }, Tower { x: 0.0, y: -400.0 }], flat)
-  :usable(found) = site.quality_at(vec2(0.0, 0.0)) else panic("it's hatched")
-  expect found.crossing == 900
-  expect found.error.is_near(17.453, 0.001)  // This is 2 degrees at 500 m.
+  :usable(error) = site.quality_at(vec2(0.0, 0.0)) else panic("it's hatched")
+  expect error.is_near(17.453, 0.001)  // This is 2 degrees at 500 m.
 }
 
 // Works from compass directions, where the code works from vectors.
@@ -65,6 +64,18 @@ test "the order of the towers doesn't matter" (spots: List<Spot>, animal: Spot, 
     == site_of(towers.reversed(), terrain).quality_at(animal.point())
 }
 
+test "another tower never makes a place worse" (
+  spots: List<Spot>,
+  added: Spot,
+  animal: Spot,
+  seed: u64,
+) {
+  towers = spots.map(spot => spot.tower())
+  before = site_of(towers, hills(seed)).quality_at(animal.point())
+  after = site_of(towers + [added.tower()], hills(seed)).quality_at(animal.point())
+  if before is :usable(error) { expect after is :usable(new_error) and new_error <= error }
+}
+
 test "the bias is smooth, uses most of its range, and depends on the seed" {
   across = List.filled_by(5000, n => hills(7).bias_at(vec2(F64(n * 5), 130.0)))
   expect across.all(bias => bias.abs() <= 3.0)
@@ -83,6 +94,6 @@ test "the extremes of every range give an error that's a number" {
   }
 
   site = Site { towers, range: 1e9, bearing_error: each(0.0, 90.0), threshold: 0, terrain }
-  :usable(found) = site.quality_at(vec2(0.0005, 0.0005)) else panic("it's hatched")
-  expect found.error >= 0.0
+  :usable(error) = site.quality_at(vec2(0.0005, 0.0005)) else panic("it's hatched")
+  expect error >= 0.0
 }

@@ -9,7 +9,7 @@ layout='-t 1500,1200 -t 3300,1300 -t 2400,2400 --range 2400 --bearing-error 2'
 # README's example gives this same file on every run and every machine.
 for name in first second; do
   "$PROGRAM" $layout --grid 200x150 --seed 7 -o $name.ppm > $name.txt
-  [ "$(cksum < $name.ppm)" = '686495125 1440015' ] || fail "$name.ppm isn't the recorded map"
+  [ "$(cksum < $name.ppm)" = '352611338 1440015' ] || fail "$name.ppm isn't the recorded map"
 done
 cmp first.txt second.txt
 
