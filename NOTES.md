@@ -18,3 +18,18 @@
 5. The same seed and layout always give the same file.
 6. The legend counts every cell once, under the colour that it has on the map.
 7. Adding a tower never hatches a cell, or raises its error.
+
+## Other rules
+- A tower reaches a cell whose centre is at exactly its range. Hills don't block a signal.
+- A crossing angle is the acute one, from 0 to 90 degrees, rounded to the nearest tenth.
+- A tower on a cell's very centre reaches it but has no bearing, so its pairs cross at 0 degrees.
+- With `--min-angle 0`, parallel bearings get the last colour, and their error prints as "unbounded".
+- A band includes its upper limit.
+- The summary's errors cover only the cells that aren't hatched. Of two middle values, the median
+  is the larger.
+- A layout may have fewer than two towers, and towers may share a spot or stand off the map.
+- At `--zoom 1`, towers aren't marked.
+- `--out` replaces a file without asking. It can't be a pipe or standard output.
+- To keep the arithmetic in range, coordinates are within 1e9 m of the origin, lengths are from
+  0.001 to 1e9 m, a grid's side has at most 1,000,000 cells, and `--zoom` is at most 1,000.
+- The picture is made in memory. If it doesn't fit, the run stops with 102 and saves nothing.
