@@ -32,4 +32,4 @@
 - `--out` replaces a file without asking. It can't be a pipe or standard output.
 - To keep the arithmetic in range, coordinates are within 1e9 m of the origin, lengths are from
   0.001 to 1e9 m, a grid's side has at most 1,000,000 cells, and `--zoom` is at most 1,000.
-- The picture is made in memory. If it doesn't fit, the run stops with 102 and saves nothing.
+- The picture is made in memory. If it doesn't fit, the run stops and saves no map.

@@ -33,7 +33,7 @@ smallest of those among its safe pairs.
   out the distances, bearings, angles and errors is only tested.
 - A larger error never gets a lighter shade, and every error above the top band gets the last colour.
 - Every pixel shows its own cell, and no shade is a colour of the hatching. The exception is a
-  tower's mark, which never covers a cell's top left pixel.
+  tower's mark, which never covers a cell's top left pixel. Where the marks go is only tested.
 - The PPM has three bytes after its header for each pixel of its width and height. The header's
   wording is only tested.
 - The legend's tally counts each cell once, under its colour. Printing it is only tested.
