@@ -5,14 +5,17 @@ import extra/space
 // The acute angle between two lines, in tenths of a degree.
 pub type Crossing = Int where 0 <= it <= 900
 
+// This may be infinite, but never NaN, which would upset the search for the smallest.
+pub type ExpectedError = F64 where it >= 0.0
+
 // One tower's view of an animal. `actual` leads from the tower to the animal, and `measured` is
 // that vector as the terrain has turned it. Both are zero for an animal at the foot of the tower.
 pub data Bearing { actual: Vec2<F64>, measured: Vec2<F64> }
 
 pub data Quality =
-  | out_of_reach     // Fewer than two towers reach the place.
-  | unsafe_crossing  // No pair of bearings crosses at a safe angle.
-  | usable(F64)      // This is the best pair's expected error.
+  | out_of_reach           // Fewer than two towers reach the place.
+  | unsafe_crossing        // No pair of bearings crosses at a safe angle.
+  | usable(ExpectedError)  // This is the best pair's expected error.
 
 pub fn Quality.is_hatched(self) -> Bool { self is not :usable(_) }
 
@@ -25,14 +28,16 @@ pub fn crossing_of(a: Bearing, b: Bearing) -> Crossing {
 
 // Returns the root mean square distance from the animal to where two bearings meet, if each has a
 // random error whose standard deviation is `spread` radians. It's infinite if they never meet.
-pub fn expected_error(a: Bearing, b: Bearing, spread: F64) -> F64 {
+pub fn expected_error(a: Bearing, b: Bearing, spread: F64) -> ExpectedError {
   area = a.measured.cross(b.measured).abs()
-  if area == 0.0 { return F64.infinity() }
+  sine = area / (a.actual.length() * b.actual.length())
+
+  // The sine can round to 0 although the area doesn't.
+  if area == 0.0 or sine == 0.0 { return F64.infinity() }
 
   // The bias moves the point where the lines meet, and the random error scatters fixes around it.
   pull = b.measured * a.actual.cross(a.measured) - a.measured * b.actual.cross(b.measured)
   shift = pull.length() / area
-  sine = area / (a.actual.length() * b.actual.length())
   scatter = spread * (a.actual.length_squared() + b.actual.length_squared()).sqrt() / sine
   shift.hypot(scatter)
 }
@@ -60,7 +65,7 @@ pub fn assess(bearings: [Bearing], spread: F64, threshold: Crossing) -> Quality 
   }
 
   if bearings.size < 2 { return :out_of_reach }
-  var best: F64? = none
+  var best: ExpectedError? = none
   for j in 0..bearings.size {
     for i in 0..j {
       if crossing_of(bearings[i], bearings[j]) < threshold { continue }

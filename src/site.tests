@@ -76,6 +76,16 @@ test "another tower never makes a place worse" (
   if before is :usable(error) { expect after is :usable(new_error) and new_error <= error }
 }
 
+// The hills part the last two bearings by so little that the sine of their crossing rounds to 0.
+test "a tower in line with another doesn't spoil a good fix" {
+  towers = [Tower { x: 50.0, y: -50.0 }, Tower { x: -50.3, y: 50.0 }, Tower { x: -150.7, y: 50.0 }]
+  for n in 1..=400 {
+    terrain = Terrain { ..flat, max_bias: F64(n) * 1e-323 }
+    site = Site { towers, range: 500.0, bearing_error: 0.0, threshold: 0, terrain }
+    expect site.quality_at(vec2(50.0, 50.0)) is :usable(error) and error < 0.001
+  }
+}
+
 test "the bias is smooth, uses most of its range, and depends on the seed" {
   across = List.filled_by(5000, n => hills(7).bias_at(vec2(F64(n * 5), 130.0)))
   expect across.all(bias => bias.abs() <= 3.0)
