@@ -48,6 +48,17 @@ pub spec fn all_cross_below(bearings: [Bearing], threshold: Int) -> Bool {
   }
 }
 
+// Whether the pair `a` and `b` is unsafe, or else has an error of at least `best`.
+spec fn is_no_better(
+  a: Bearing,
+  b: Bearing,
+  best: ExpectedError?,
+  spread: F64,
+  threshold: Int,
+) -> Bool {
+  crossing_of(a, b) < threshold or (best is some(error) and error <= expected_error(a, b, spread))
+}
+
 // `bearings` has one bearing for each tower that reaches the place. The best pair is the safe one
 // with the smallest error, and not the widest crossing, which often comes from far towers.
 pub fn assess(bearings: [Bearing], spread: F64, threshold: Crossing) -> Quality {
@@ -64,10 +75,36 @@ pub fn assess(bearings: [Bearing], spread: F64, threshold: Crossing) -> Quality 
     }
   }
 
+  // No safe pair would have given a smaller one.
+  claim if result is :usable(error) {
+    every j in 0..bearings.size {
+      every i in 0..j {
+        crossing_of(bearings[i], bearings[j]) < threshold
+          or error <= expected_error(bearings[i], bearings[j], spread)
+      }
+    }
+  }
+
   if bearings.size < 2 { return :out_of_reach }
   var best: ExpectedError? = none
   for j in 0..bearings.size {
+    invariant every l in 0..j {
+      every k in 0..l {
+        is_no_better(bearings[k], bearings[l], best, spread, threshold)
+      }
+    }
+
     for i in 0..j {
+      invariant every l in 0..j {
+        every k in 0..l {
+          is_no_better(bearings[k], bearings[l], best, spread, threshold)
+        }
+      }
+
+      invariant every k in 0..i {
+        is_no_better(bearings[k], bearings[j], best, spread, threshold)
+      }
+
       if crossing_of(bearings[i], bearings[j]) < threshold { continue }
       error = expected_error(bearings[i], bearings[j], spread)
       if best is some(held) and held <= error { continue }
