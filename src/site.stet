@@ -45,6 +45,14 @@ fn Site.reaches(self, tower: Tower, point: Vec2<F64>) -> Bool {
 }
 
 fn Site.bearings_of(self, point: Vec2<F64>) -> List<Bearing> {
+  claim every tower in @towers {
+    if @reaches(tower, point) {
+      any bearing in result { identical(bearing, @terrain.bearing(tower, point)) }
+    }
+  }
+
+  claim result.size == @towers.count(tower => @reaches(tower, point))
+
   @towers.filter(tower => @reaches(tower, point)).map(tower => @terrain.bearing(tower, point))
 }
 
@@ -55,4 +63,30 @@ pub fn Site.quality_at(self, point: Vec2<F64>) -> Quality uses nothing {
   claim (result is :out_of_reach) == (in_reach < 2)
 
   fix.assess(@bearings_of(point), @bearing_error.to_radians(), @threshold)
+}
+
+// `more` is `site` with one more tower, anywhere in its list.
+pub proof fn another_tower_is_never_worse(site: Site, more: Site, at: Size, point: Vec2<F64>) {
+  require at < more.towers.size, identical(site, Site { ..more, towers: more.towers.without(at) })
+
+  claim if site.quality_at(point) returns before and more.quality_at(point) returns after {
+    fix.is_no_worse(after, before)
+  }
+
+  (earlier, added, later) = (more.towers[..at], more.towers[at], more.towers[at + 1..])
+  (fewer_bearings, more_bearings) = (site.bearings_of(point), more.bearings_of(point))
+  prove identical(more.towers, earlier + [added] + later)
+  prove identical(site.towers, earlier + later)
+  filter_join(earlier, later, tower => more.reaches(tower, point))
+  filter_join(earlier + [added], later, tower => more.reaches(tower, point))
+  filter_join(earlier, [added], tower => more.reaches(tower, point))
+  if more.reaches(added, point) {
+    position = earlier.filter(tower => more.reaches(tower, point)).size
+    spread = more.bearing_error.to_radians()
+    fix.another_bearing_is_never_worse(
+      fewer_bearings, more_bearings, position, spread, more.threshold,
+    )
+  } else {
+    prove identical(fewer_bearings, more_bearings)
+  }
 }
