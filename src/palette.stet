@@ -26,6 +26,9 @@ pub data Bands { width: Length }
 pub fn Bands.limit(self, count: Shade) -> F64 { F64(count) * @width }
 
 pub fn Bands.shade_of(self, error: F64) -> Shade {
+  claim result == band_count or error <= F64(result + 1) * @width
+  claim result == 0 or not (error <= F64(result) * @width)
+
   for band in 0..band_count {
     if error <= @limit(band + 1) { return band }
   }
@@ -34,7 +37,7 @@ pub fn Bands.shade_of(self, error: F64) -> Shade {
 }
 
 pub fn Bands.colour_of(self, error: F64) -> Colour {
-  claim if error > @limit(band_count) { result == shades[shades.size - 1] }
+  claim if error > F64(band_count) * @width { result == shades[shades.size - 1] }
 
   shades[@shade_of(error)]
 }

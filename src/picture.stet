@@ -2,7 +2,7 @@
 import parallel
 import vectors { Vec2, vec2 }
 import ./fix { Quality }
-import ./palette { Bands }
+import ./palette { Bands, shades }
 import ./ppm { Colour, Image }
 import ./site { Tower }
 import ./survey { Grid, Survey }
@@ -27,16 +27,12 @@ fn Hatch.colour_at(self, across: Int) -> Colour {
   if across.floor_mod(8) < 2 { @line } else { @ground }
 }
 
-spec fn is_hatching(colour: Colour) -> Bool {
-  colour == out_of_reach_hatch.line
-    or colour == out_of_reach_hatch.ground
-    or colour == unsafe_crossing_hatch.line
-    or colour == unsafe_crossing_hatch.ground
-}
+spec fn Hatch.has(self, colour: Colour) -> Bool { colour == @line or colour == @ground }
 
 // Whether a pixel of this colour tells the truth about its cell.
-spec fn shows(colour: Colour, quality: Quality, bands: Bands) -> Bool {
-  is_hatching(colour) == quality.is_hatched()
+pub spec fn shows(colour: Colour, quality: Quality, bands: Bands) -> Bool {
+  out_of_reach_hatch.has(colour) == (quality is :out_of_reach)
+    and unsafe_crossing_hatch.has(colour) == (quality is :unsafe_crossing)
     and if quality is :usable(error) { colour == bands.colour_of(error) } else { true }
 }
 
@@ -54,6 +50,19 @@ fn paint(quality: Quality, bands: Bands, x: Size, y: Size) -> Colour {
 // A tower is a dot in a ring, which shows against both light and dark cells.
 const tower_dot = Colour { red: 255, green: 255, blue: 255 }
 const tower_ring = Colour { red: 0, green: 0, blue: 0 }
+
+// Whatever a pixel shows, it can't be taken for a tower, or for another kind of cell.
+pub proof fn a_colour_has_one_meaning(colour: Colour, a: Quality, b: Quality, bands: Bands) {
+  require shows(colour, a, bands)
+
+  claim colour != tower_dot and colour != tower_ring
+  claim shades.has(colour) == not a.is_hatched()
+  claim shows(colour, b, bands) == match a {
+    :out_of_reach => b is :out_of_reach
+    :unsafe_crossing => b is :unsafe_crossing
+    :usable(error) => b is :usable(other) and bands.shade_of(other) == bands.shade_of(error)
+  }
+}
 
 // Returns where a tower is, in pixels from the picture's top left corner.
 fn place(tower: Tower, grid: Grid, zoom: Zoom) -> Vec2<F64> {

@@ -37,6 +37,35 @@ test "a cell's square is its shade, or the two colours of its hatching" {
   }
 }
 
+// Draws one cell, with `#` for a pixel of the line's colour.
+fn pattern(site: Site, hatch: Hatch) -> List<Text> {
+  image = draw(Survey(site, Grid { columns: 1, rows: 1, cell_size: 300.0 }), [], bands, 9)
+  signs = image.pixels.map(pixel => if pixel == hatch.line { "#" } else { "." })
+  List.filled_by(4, y => signs[9 * y..9 * y + 9].join(""))
+}
+
+test "each hatching slopes the way that the legend draws it" {
+  expect pattern(Site { ..valley, range: 1.0 }, out_of_reach_hatch)
+    == ["##......#", "#......##", "......##.", ".....##.."]
+  expect pattern(valley, unsafe_crossing_hatch)
+    == ["##......#", ".##......", "..##.....", "...##...."]
+}
+
+fn channel_gap(a: u8, b: u8) -> Int { (Int(a) - Int(b)).abs() }
+
+fn gap(a: Colour, b: Colour) -> Int {
+  channel_gap(a.red, b.red) + channel_gap(a.green, b.green) + channel_gap(a.blue, b.blue)
+}
+
+// A small cell may hold only one of its hatching's colours, so merely unequal ones wouldn't do.
+test "a hatching's colours are plainly apart from each other, and from every shade" {
+  hatch = each(out_of_reach_hatch, unsafe_crossing_hatch)
+  expect gap(hatch.line, hatch.ground) >= 150
+  for shade in shades {
+    expect gap(shade, hatch.line) >= 60 and gap(shade, hatch.ground) >= 60
+  }
+}
+
 test "a tower is marked where it stands, and nothing further off changes" {
   map = Survey(valley, grid)
   plain = draw(map, [], bands, 10)
