@@ -82,12 +82,34 @@ fn tower_colour_at(places: [Vec2<F64>], x: Size, y: Size) -> Colour? {
 // A tower's mark leaves this pixel of each cell alone, so that it never hides a whole cell.
 fn is_cell_corner(x: Size, y: Size, zoom: Zoom) -> Bool { x % zoom == 0 and y % zoom == 0 }
 
+// Whether a tower stands within `radius` pixels of the centre of the pixel at (x, y).
+spec fn has_tower_within(
+  radius: F64,
+  towers: [Tower],
+  grid: Grid,
+  zoom: Zoom,
+  x: Size,
+  y: Size,
+) -> Bool {
+  any tower in towers {
+    right = tower.x / grid.cell_size * F64(zoom) - (F64(x) + 0.5)
+    down = (F64(grid.rows) - tower.y / grid.cell_size) * F64(zoom) - (F64(y) + 0.5)
+    right * right + down * down <= radius * radius
+  }
+}
+
 pub fn draw(map: Survey, towers: [Tower], bands: Bands, zoom: Zoom) -> Image uses nothing {
   claim result.width == map.grid.columns * zoom and result.height == map.grid.rows * zoom
   claim every at, pixel in result.pixels {
     (x, y) = (at % result.width, at / result.width)
-    is_tower = (pixel == tower_dot or pixel == tower_ring) and (x % zoom > 0 or y % zoom > 0)
-    is_tower or shows(pixel, map.cells[y / zoom * map.grid.columns + x / zoom], bands)
+    is_corner = x % zoom == 0 and y % zoom == 0
+    if is_corner or not has_tower_within(7.0, towers, map.grid, zoom, x, y) {
+      shows(pixel, map.cells[y / zoom * map.grid.columns + x / zoom], bands)
+    } else if has_tower_within(4.0, towers, map.grid, zoom, x, y) {
+      pixel == tower_dot
+    } else {
+      pixel == tower_ring
+    }
   }
 
   places = towers.map(tower => place(tower, map.grid, zoom))

@@ -77,6 +77,24 @@ test "a tower is marked where it stands, and nothing further off changes" {
   }
 }
 
+// The map is 40 by 24 metres, so these are on it, at its edge or beyond it.
+type Metres = Int where -10 <= it <= 50
+
+// The claim on `draw` works in pixels and floats, as the code does. This works in whole metres.
+test "each tower's mark is centred on its place in metres" (places: List<(Metres, Metres)>) {
+  towers = places.map(((x, y)) => Tower { x: F64(x), y: F64(y) })
+  image = draw(Survey(valley, Grid { columns: 5, rows: 3, cell_size: 8.0 }), towers, bands, 8)
+  for at, pixel in image.pixels {
+    (west, north) = (at % 40, 24 - at / 40)
+    if west % 8 == 0 and north % 8 == 0 { continue }
+
+    // Lengths are doubled, since a pixel's centre is half a metre in from its edges.
+    squares = places.map(((x, y)) => (2 * (x - west) - 1).pow(2) + (2 * (y - north) + 1).pow(2))
+    expect (pixel == tower_dot) == squares.any(square => square <= 8 * 8)
+    expect (pixel == tower_dot or pixel == tower_ring) == squares.any(square => square <= 14 * 14)
+  }
+}
+
 test "a tower's mark never hides a whole cell" {
   (map, zoom) = (Survey(valley, grid), each(1, 2, 4))
   (plain, marked) = (draw(map, [], bands, zoom), draw(map, valley.towers, bands, zoom))
