@@ -1,9 +1,9 @@
 // The legend and the summary.
 import codec
 import unicode
-import ./fix { Quality }
+import ./fix { Crossing, Quality }
 import ./palette { Bands, Shade, band_count, shades }
-import ./picture { out_of_reach_hatch, unsafe_crossing_hatch }
+import ./picture { out_of_reach_hatch, shows, unsafe_crossing_hatch }
 import ./ppm { Colour }
 import ./site { Site }
 import ./survey { Survey }
@@ -11,16 +11,12 @@ import ./survey { Survey }
 // How many cells each line of the legend stands for.
 data Tally { by_shade: [Int; 9], unsafe_crossing: Int, out_of_reach: Int }
 
-spec fn has_colour(quality: Quality, bands: Bands, colour: Colour) -> Bool {
-  quality is :usable(error) and bands.colour_of(error) == colour
-}
-
 fn tally(cells: [Quality], bands: Bands) -> Tally {
   claim result.by_shade.sum() + result.unsafe_crossing + result.out_of_reach == cells.size
   claim result.unsafe_crossing == cells.count(quality => quality is :unsafe_crossing)
   claim result.out_of_reach == cells.count(quality => quality is :out_of_reach)
   claim every shade in 0..shades.size {
-    result.by_shade[shade] == cells.count(quality => has_colour(quality, bands, shades[shade]))
+    result.by_shade[shade] == cells.count(quality => shows(shades[shade], quality, bands))
   }
 
   var counts = Tally { by_shade: [0; 9], unsafe_crossing: 0, out_of_reach: 0 }
@@ -53,27 +49,50 @@ fn shade_label(bands: Bands, shade: Shade) -> Text {
   "up to {metres(bands.limit(shade + 1))}"
 }
 
-fn legend(map: Survey, site: Site, bands: Bands) -> Text {
-  counts = tally(map.cells, bands)
-  var entries = List<(Text, Text, Int)>()
-  for shade, colour in shades {
-    entries.push((hex(colour), shade_label(bands, shade), counts.by_shade[shade]))
+// A line of the legend. `stripes` follows the colour, to show which way a hatching slopes.
+data Entry { colour: Colour, stripes: Text = "", label: Text, count: Int }
+
+fn entries(cells: [Quality], threshold: Crossing, bands: Bands) -> List<Entry> {
+  claim every entry in result {
+    entry.count == cells.count(quality => shows(entry.colour, quality, bands))
   }
 
-  entries.push(
-    (
-      "{hex(unsafe_crossing_hatch.line)} \\\\\\",
-      "best crossing below {degrees(site.threshold)}",
-      counts.unsafe_crossing,
-    )
-  )
-  entries.push(
-    ("{hex(out_of_reach_hatch.line)} ///", "fewer than two towers reach", counts.out_of_reach)
-  )
+  // No cell is left out, or counted twice.
+  claim every quality in cells {
+    any entry in result { shows(entry.colour, quality, bands) }
+  }
 
+  claim result.sum(entry => entry.count) == cells.size
+
+  counts = tally(cells, bands)
+  shaded = List.filled_by(shades.size, shade => Entry {
+    colour: shades[shade],
+    label: shade_label(bands, shade),
+    count: counts.by_shade[shade],
+  })
+
+  unsafe_crossing = Entry {
+    colour: unsafe_crossing_hatch.line,
+    stripes: ` \\\`,
+    label: "best crossing below {degrees(threshold)}",
+    count: counts.unsafe_crossing,
+  }
+
+  out_of_reach = Entry {
+    colour: out_of_reach_hatch.line,
+    stripes: " ///",
+    label: "fewer than two towers reach",
+    count: counts.out_of_reach,
+  }
+
+  shaded + [unsafe_crossing, out_of_reach]
+}
+
+fn legend(map: Survey, site: Site, bands: Bands) -> Text {
   var rows: List<List<Text>> = [["Colour", "Expected error", "Cells", "Share"]]
-  for (key, label, count) in entries {
-    rows.push([key, label, count.with_commas(), percent(count, map.cells.size)])
+  for entry in entries(map.cells, site.threshold, bands) {
+    key = "{hex(entry.colour)}{entry.stripes}"
+    rows.push([key, entry.label, entry.count.with_commas(), percent(entry.count, map.cells.size)])
   }
 
   unicode.format_table(rows, [:left, :left, :right, :right])
