@@ -6,6 +6,7 @@ import ./palette { Bands, Shade, band_count, shades }
 import ./picture { out_of_reach_hatch, shows, unsafe_crossing_hatch }
 import ./ppm { Colour }
 import ./site { Site }
+import ./statistics { CellError }
 import ./survey { Survey }
 
 // How many cells each line of the legend stands for.
@@ -99,37 +100,27 @@ fn legend(map: Survey, site: Site, bands: Bands) -> Text {
 }
 
 fn summary(map: Survey, site: Site) -> Text {
-  grid = map.grid
-  var errors = List<(F64, Int)>()
-  for cell, quality in map.cells {
-    if quality is :usable(error) { errors.push((error, cell)) }
-  }
-
-  errors.sort_by(((error, _)) => error)
-
+  (grid, found) = (map.grid, statistics.of(map.cells))
+  usable = found?.usable else 0
   total = map.cells.size
   var rows: List<List<Text>> = [
     ["Map", "{grid.columns} x {grid.rows} cells of {metres(grid.cell_size)}"],
     ["Towers", "{site.towers.size}, with a range of {metres(site.range)}"],
-    [
-      "Usable",
-      "{errors.size.with_commas()} of {total.with_commas()} ({percent(errors.size, total)})",
-    ],
+    ["Usable", "{usable.with_commas()} of {total.with_commas()} ({percent(usable, total)})"],
   ]
 
-  if not errors.is_empty() {
-    rows.push(["Best error", located(map, errors[0])])
-    rows.push(["Median error", error_text(errors[errors.size / 2].0)])
-    rows.push(["Worst error", located(map, errors[errors.size - 1])])
+  if found is some(errors) {
+    rows.push(["Best error", located(map, errors.best)])
+    rows.push(["Median error", error_text(errors.median)])
+    rows.push(["Worst error", located(map, errors.worst)])
   }
 
   unicode.format_table(rows, [])
 }
 
-fn located(map: Survey, entry: (F64, Int)) -> Text {
-  (error, cell) = entry
-  centre = map.grid.centre_of(cell)
-  "{error_text(error)} at {centre.x.round_to(6)},{centre.y.round_to(6)}"
+fn located(map: Survey, place: CellError) -> Text {
+  centre = map.grid.centre_of(place.cell)
+  "{error_text(place.error)} at {centre.x.round_to(6)},{centre.y.round_to(6)}"
 }
 
 pub fn describe(map: Survey, site: Site, bands: Bands) -> Text {
