@@ -8,6 +8,23 @@ import ./report
 import ./survey { Survey }
 
 fn main() -> u8 {
+  // So that a run can be repeated, nothing here may draw on anything but the command line.
+  claim never uses Clock except [io.save_with]
+  claim never uses Random except [io.save_with]
+  claim never uses Env except [cli.read]
+  claim never uses files except [io.save_with]
+
+  claim before ppm.encode(encoded) {
+    last picture.draw returned drawn and identical(drawn, encoded)
+  }
+
+  // The legend describes the cells and the bands that were drawn.
+  claim before report.describe(described, _, legend_bands) {
+    last picture.draw(drawn, _, map_bands, _) returned _
+      and identical(drawn, described)
+      and identical(map_bands, legend_bands)
+  }
+
   chosen = cli.read<Options>("fixmap") catch e { return cli.report(e) }
   (site, bands) = (chosen.site(), chosen.bands())
   map = Survey(site, chosen.map_grid())
