@@ -57,6 +57,13 @@ table Mistake     | words: Str           | message: Str {
   empty_grid      | "--grid 0x7"         | "--grid must be COLUMNSxROWS"
   obtuse_angle    | "--min-angle 90.1"   | "--min-angle: must be from 0 to 90"
   hundredths      | "--min-angle 29.95"  | "--min-angle has to be a number with at most 1"
+  far_west        | "-t -1.1e9,5"        | "--tower must be X,Y"
+  tiny_hills      | "--hill-size 0.0009" | "--hill-size: must be from 0.001"
+  huge_cells      | "--cell-size 1.1e9"  | "--cell-size: must be from 0.001"
+  obtuse_bias     | "--max-bias 90.1"    | "--max-bias: must be from 0 to 90"
+  lone_side       | "--grid 10"          | "--grid must be COLUMNSxROWS"
+  long_grid       | "--grid 1x1000001"   | "--grid must be COLUMNSxROWS"
+  huge_zoom       | "--zoom 1001"        | "--zoom must be 1 to 1000"
   no_zoom         | "--zoom 0"           | "--zoom must be 1 to 1000"
 }
 
@@ -67,6 +74,21 @@ test "a wrong option exits with 2, and leaves the old map alone" with scenarios 
     expect ran.exit_code == 2 and ran.stdout == ""
     expect ran.stderr.starts_with("fixmap: {mistake.message}")
     expect scenarios.read_file("old.ppm") == "an earlier map"
+  })
+}
+
+// A NaN in a bearing or an error would panic.
+test "the ends of every option's range give a map" with scenarios {
+  towers = "-t -1e9,1e9 -t 1e9,0 -t 0,1e9 -t 0,0 -t 0.0005,0.0005 -t 0.0005000000000000001,0.0005"
+  with_tool(() => {
+    for cell_size in ["0.001", "1e9"] {
+      for hills in ["0", "1e-321", "90 --hill-size 0.001", "90 --hill-size 1e9"] {
+        for rest in ["0 --min-angle 0 --band-width 0.001", "90 --min-angle 90 --band-width 1e9"] {
+          more = "--cell-size {cell_size} --max-bias {hills} --bearing-error {rest}"
+          expect map_with("{towers} --range 1e9 --grid 2x2 --zoom 1 {more}").size == 11 + 12
+        }
+      }
+    }
   })
 }
 
@@ -111,6 +133,18 @@ test "the legend and the summary go to standard output" with scenarios {
   with_tool(() => {
     expect run_command("{layout} --band-width 5 --max-bias 0 -o map.ppm")
       == CommandResult { stdout: flat_report }
+  })
+}
+
+test "the summary keeps the fractions of small lengths, and groups large counts" with scenarios {
+  with_tool(() => {
+    pair = "-t 0.125,-3 -t -4,0.125 --range 7.5 --bearing-error 2 --max-bias 0 --cell-size 0.25"
+    small = run_command("{pair} --grid 1x1 -o map.ppm").stdout
+    expect small.contains("1 x 1 cells of 0.25 m\n") and small.contains("a range of 7.5 m\n")
+    expect small.ends_with("Worst error   0.2 m at 0.125,0.125\n")
+
+    large = run_command("--range 1 --bearing-error 2 --grid 40x30 --zoom 1 -o map.ppm").stdout
+    expect large.contains(" 1,200  100.0%\n") and large.ends_with("0 of 1,200 (0.0%)\n")
   })
 }
 

@@ -39,3 +39,12 @@ check_size 2 1 1000
 # The picture can't share standard output with the legend.
 if "$PROGRAM" $layout --grid 2x2 -o /dev/stdout > mixed 2> err; then fail "it wrote to stdout"; fi
 [ ! -s mixed ] || fail "it printed part of a map"
+
+# A legend that can't be written is an error, although the map is whole by then.
+if [ -c /dev/full ]; then
+  status=0
+  "$PROGRAM" $layout --grid 200x150 --seed 7 -o kept.ppm > /dev/full 2> err || status=$?
+  [ $status -eq 1 ] || fail "a lost legend exited with $status"
+  grep -q 'the legend was lost' err || fail "a lost legend wasn't reported"
+  cmp kept.ppm first.ppm
+fi
