@@ -137,8 +137,4 @@ pub proof fn another_bearing_is_never_worse(
       and assess(more, spread, threshold) returns after {
     is_no_worse(after, before)
   }
-
-  prove every i in 0..fewer.size {
-    identical(fewer[i], more[if i < at { i } else { i + 1 }])
-  }
 }

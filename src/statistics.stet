@@ -44,9 +44,6 @@ proof fn rank_in_order(ranked: [CellError], at: Size) {
 
   claim ranked.count(place => place.error < ranked[at].error) <= at
   claim ranked.count(place => place.error <= ranked[at].error) > at
-
-  prove ranked[at..].count(place => place.error < ranked[at].error) == 0
-  prove ranked[..at + 1].count(place => place.error <= ranked[at].error) == at + 1
 }
 
 // Returns none if every cell is hatched.
