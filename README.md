@@ -28,19 +28,33 @@ where the bearings meet. The expected error is `sqrt(scatter² + shift²)`, and 
 smallest of those among its safe pairs.
 
 ## What's proved
+The proofs are about runs that finish. They don't rule out a crash, or running out of memory.
 - A cell is hatched exactly when fewer than two towers reach it, or every pair of its bearings
-  crosses below the threshold. A shaded cell's error comes from a pair that crosses safely. Working
-  out the distances, bearings, angles and errors is only tested.
-- A larger error never gets a lighter shade, and every error above the top band gets the last colour.
-- Every pixel shows its own cell, and no shade is a colour of the hatching. The exception is a
-  tower's mark, which never covers a cell's top left pixel. Where the marks go is only tested.
-- The PPM has three bytes after its header for each pixel of its width and height. The header's
-  wording is only tested.
-- The legend's tally counts each cell once, under its colour. Printing it is only tested.
+  crosses below the threshold. A shaded cell's error is the smallest among its safe pairs. Working
+  out the distances, bearings, angles and each pair's error is only tested.
+- Adding a tower, anywhere in the list, never hatches a cell or raises its error.
+- An error gets the shade of the band that holds it. A larger error never gets a lighter shade, and
+  every error above the top band gets the last colour.
+- Every pixel shows its own cell: its shade, or the hatching for its own reason. The exception is a
+  tower's mark, which is exactly the pixels within 7 of a tower, apart from each cell's top left one.
+  The shades, the two hatchings and the marks share no colour. That they look different, and the
+  hatchings' stripes, are only tested.
+- The PPM's header reads back as the picture's width and height, and is followed by exactly three
+  bytes for each pixel, which are its colour. Saving those bytes is only tested.
+- The legend counts every cell once, under the colour that it has on the map, and is made from the
+  same cells and bands as the picture. Its labels, shares and printing are only tested.
+- The summary's count of usable cells, and their best, median and worst errors, are right. Printing
+  them, and turning a cell into its coordinates, are only tested.
+
+## What's checked as it runs
+No crossing angle or error is NaN, and no error is negative. Either would stop the run, with no map
+saved. That no option can cause one is only tested, at the ends of every range.
 
 ## What's only tested
 - The same seed and layout give the same file, whatever the order of the towers. The compiler also
-  checks that the code which makes the picture reads no clock, file or random source.
-- Adding a tower never makes a cell worse.
+  checks that the program uses no clock, file, environment variable or random source, except to read
+  its options and save the map.
+- On small generated layouts, each cell's colour in the saved file, the legend and the summary agree
+  with a plain model of the whole program.
 - The expected error agrees with a simulation of thousands of plotted fixes.
 - Options are read and refused as described, and a failed run never leaves half a map.
