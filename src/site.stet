@@ -62,6 +62,9 @@ pub fn Site.quality_at(self, point: Vec2<F64>) -> Quality uses nothing {
     == (in_reach < 2 or fix.all_cross_below(@bearings_of(point), @threshold))
   claim (result is :out_of_reach) == (in_reach < 2)
 
+  // This carries the claims on `assess`, about which pair's error is shown, through to the map.
+  claim identical(result, fix.assess(@bearings_of(point), @bearing_error.to_radians(), @threshold))
+
   fix.assess(@bearings_of(point), @bearing_error.to_radians(), @threshold)
 }
 
