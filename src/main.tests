@@ -164,6 +164,33 @@ test "with a threshold of 0, the baseline is shaded and its error is unbounded" 
   })
 }
 
+// A float can't hold the decimals in the next three tests.
+test "a tower on a cell's centre has no bearing there, whatever the cell's size" with scenarios {
+  with_tool(() => {
+    pair = "-t 18.45,6.15 -t 18.45,900 --range 2400 --bearing-error 2"
+    ran = run_command("{pair} --grid 2x1 --cell-size 12.3 -o map.ppm")
+    expect ran.stdout.contains("Usable        1 of 2")
+    expect ran.stdout.ends_with("Worst error   32.9 m at 6.15,6.15\n")
+  })
+}
+
+test "a tower reaches a cell at exactly its range, and not a micrometre further" with scenarios {
+  (range, usable) = each(("1012.4", 1), ("1012.399999", 0))
+  with_tool(() => {
+    pair = "-t 1024.9,12.5 -t 12.5,500 --range {range} --bearing-error 2"
+    expect run_command("{pair} --grid 1x1 -o map.ppm").stdout.contains(" {usable} of 1 ")
+  })
+}
+
+test "parallel bearings have an unbounded error on a slanting baseline too" with scenarios {
+  bearing_error = each(0, 2)
+  with_tool(() => {
+    pair = "-t 112.6,312.8 -t 312.8,913.4 --range 2400 --bearing-error {bearing_error}"
+    ran = run_command("{pair} --max-bias 0 --min-angle 0 --grid 1x1 -o map.ppm")
+    expect ran.stdout.ends_with("Worst error   unbounded at 12.5,12.5\n")
+  })
+}
+
 // Towers stand at multiples of 50 m, so they often share a spot, line up, stand on a cell's centre
 // or are exactly their range from one.
 type Step = Int where -2 <= it <= 12
