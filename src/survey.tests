@@ -34,3 +34,47 @@ test "two towers leave their baseline and the far ground hatched" {
       "..#####...",
     ].join("")
 }
+
+// Half a cell's side, in micrometres. Few of these are a number of metres that a float can hold.
+type Unit = Int where 1000 <= it <= 10_000_000_000_000
+
+// In whole units, towers often stand on a cell's centre, in line with one or at their range from
+// it.
+type Step = Int where -2 <= it <= 18
+type Steps = List<(Step, Step)> where 2 <= it.size <= 4
+type Reach = Int where 1 <= it <= 15
+
+fn as_typed(steps: Int, unit: Unit) -> F64 {
+  "{steps * unit}e-6".to_float() else panic("that's a number")
+}
+
+test "decimal lengths are judged as whole numbers would be" (
+  spots: Steps,
+  reach: Reach,
+  unit: Unit,
+) {
+  site = Site {
+    towers: spots.map(((x, y)) => Tower { x: as_typed(x, unit), y: as_typed(y, unit) }),
+    range: as_typed(reach, unit),
+    bearing_error: 2.0,
+    threshold: 0,
+    terrain: Terrain { seed: 0, max_bias: 0.0, hill_size: 1000.0 },
+  }
+
+  grid = Grid { columns: 8, rows: 8, cell_size: as_typed(2, unit) }
+
+  // This close to the towers, bearings that cross at all do so at more than a tenth of a degree.
+  (lenient, strict) = (Survey(site, grid), Survey(Site { ..site, threshold: 1 }, grid))
+  for cell in 0..64 {
+    offsets = spots.map(((x, y)) => (2 * (cell % 8) + 1 - x, 15 - 2 * (cell / 8) - y))
+    seen = offsets.filter(((east, north)) => east * east + north * north <= reach * reach)
+    if seen.size < 2 {
+      expect strict.cells[cell] is :out_of_reach
+    } else if seen.any(a => seen.any(b => a.0 * b.1 != a.1 * b.0)) {
+      expect strict.cells[cell] is :usable(error) and error.is_finite()
+    } else {
+      expect strict.cells[cell] is :unsafe_crossing
+      expect lenient.cells[cell] == :usable(F64.infinity())
+    }
+  }
+}
