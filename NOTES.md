@@ -20,6 +20,8 @@
 7. Adding a tower never hatches a cell, or raises its error.
 
 ## Other rules
+- How far a cell's centre is east and north of a tower is taken to the nearest micrometre, as is
+  the range.
 - A tower reaches a cell whose centre is at exactly its range. Hills don't block a signal.
 - A crossing angle is the acute one, from 0 to 90 degrees, rounded to the nearest tenth.
 - A tower on a cell's very centre reaches it but has no bearing, so its pairs cross at 0 degrees.

@@ -26,14 +26,17 @@ pub fn crossing_of(a: Bearing, b: Bearing) -> Crossing {
   (acute * 10.0).round().to_int(0, 900) else panic("a bearing isn't finite")
 }
 
+// Rounding alone can part two parallel bearings by a few times 1e-16 radians.
+const parallel_sine = 1e-14
+
 // Returns the root mean square distance from the animal to where two bearings meet, if each has a
 // random error whose standard deviation is `spread` radians. It's infinite if they never meet.
 pub fn expected_error(a: Bearing, b: Bearing, spread: F64) -> ExpectedError {
   area = a.measured.cross(b.measured).abs()
   sine = area / (a.actual.length() * b.actual.length())
 
-  // The sine can round to 0 although the area doesn't.
-  if area == 0.0 or sine == 0.0 { return F64.infinity() }
+  // At a tower's foot the area is 0, and the sine is NaN.
+  if area == 0.0 or sine < parallel_sine { return F64.infinity() }
 
   // The bias moves the point where the lines meet, and the random error scatters fixes around it.
   pull = b.measured * a.actual.cross(a.measured) - a.measured * b.actual.cross(b.measured)

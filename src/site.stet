@@ -15,6 +15,28 @@ pub data Tower { x: Coordinate, y: Coordinate }
 
 pub fn Tower.position(self) -> Vec2<F64> { vec2<F64>(@x, @y) }
 
+// A float can't hold a decimal such as 12.3, and its rounding mustn't decide whether a cell is at a
+// tower's foot or within its range. So offsets are whole micrometres, up to twice the longest
+// range.
+const max_offset = 2_000_000_000_000_000
+type Micrometres = Int where -max_offset <= it <= max_offset
+
+fn micrometres(metres: F64) -> Micrometres {
+  (metres * 1e6).round().to_int_clamped(-max_offset, max_offset)
+}
+
+data Offset { east: Micrometres, north: Micrometres }
+
+fn Tower.offset_to(self, point: Vec2<F64>) -> Offset {
+  Offset { east: micrometres(point.x - @x), north: micrometres(point.y - @y) }
+}
+
+fn Offset.in_metres(self) -> Vec2<F64> { vec2(F64(@east) / 1e6, F64(@north) / 1e6) }
+
+fn Offset.is_within(self, distance: Micrometres) -> Bool {
+  i128(@east) * @east + i128(@north) * @north <= i128(distance) * distance
+}
+
 // The hills, as a smooth field of bearing bias. `hill_size` is about the distance between peaks.
 pub data Terrain { seed: u64, max_bias: Degrees, hill_size: Length }
 
@@ -27,7 +49,7 @@ fn Terrain.bias_at(self, point: Vec2<F64>) -> F64 {
 // The bias is read halfway along the signal's path. If it were read at the animal, every tower's
 // bearing would turn by the same angle, although their signals cross different ground.
 fn Terrain.bearing(self, tower: Tower, animal: Vec2<F64>) -> Bearing {
-  actual = animal - tower.position()
+  actual = tower.offset_to(animal).in_metres()
   bias = @bias_at(tower.position().mix(animal, 0.5))
   Bearing { actual, measured: actual.rotate(space.direction_from_degrees(bias)) }
 }
@@ -41,7 +63,7 @@ pub data Site {
 }
 
 fn Site.reaches(self, tower: Tower, point: Vec2<F64>) -> Bool {
-  (point - tower.position()).length() <= @range
+  tower.offset_to(point).is_within(micrometres(@range))
 }
 
 fn Site.bearings_of(self, point: Vec2<F64>) -> List<Bearing> {
