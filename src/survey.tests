@@ -1,5 +1,7 @@
 import ./site { Terrain, Tower }
 
+const flat = Terrain { seed: 0, max_bias: 0.0, hill_size: 1000.0 }
+
 test "cells are numbered from the north-west, and measured from the south-west" {
   grid = Grid { columns: 3, rows: 2, cell_size: 10.0 }
   expect grid.centre_of(0) == vec2(5.0, 15.0)
@@ -13,7 +15,7 @@ test "two towers leave their baseline and the far ground hatched" {
     range: 500.0,
     bearing_error: 2.0,
     threshold: 300,
-    terrain: Terrain { seed: 0, max_bias: 0.0, hill_size: 1000.0 },
+    terrain: flat,
   }
 
   survey = Survey(site, Grid { columns: 10, rows: 7, cell_size: 100.0 })
@@ -58,7 +60,7 @@ test "decimal lengths are judged as whole numbers would be" (
     range: as_typed(reach, unit),
     bearing_error: 2.0,
     threshold: 0,
-    terrain: Terrain { seed: 0, max_bias: 0.0, hill_size: 1000.0 },
+    terrain: flat,
   }
 
   grid = Grid { columns: 8, rows: 8, cell_size: as_typed(2, unit) }
@@ -77,4 +79,25 @@ test "decimal lengths are judged as whole numbers would be" (
       expect lenient.cells[cell] == :usable(F64.infinity())
     }
   }
+}
+
+// This keeps the towers in the next test within the longest range.
+type SmallUnit = Unit where it <= 1_000_000_000_000
+
+// The test above seldom lines two towers up on a slope such as 1 in 3, which floats round unevenly.
+test "towers in line with a cell give no fix, at any slope" (
+  east: Step,
+  north: Step,
+  first: Step,
+  second: Step,
+  unit: SmallUnit,
+) {
+  towers = [first, second].map(steps => Tower {
+    x: as_typed(1 + steps * east, unit),
+    y: as_typed(1 + steps * north, unit),
+  })
+
+  site = Site { towers, range: 1e9, bearing_error: 0.0, threshold: 0, terrain: flat }
+  survey = Survey(site, Grid { columns: 1, rows: 1, cell_size: as_typed(2, unit) })
+  expect survey.cells[0] == :usable(F64.infinity())
 }
