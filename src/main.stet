@@ -14,6 +14,17 @@ fn main() -> u8 {
   claim never uses Env except [cli.read]
   claim never uses files except [io.save_with]
 
+  // The towers that are marked, and the layout that's described, are the ones that were surveyed.
+  claim before picture.draw(drawn, marked, _, _) {
+    last Survey.new(surveyed, _) returned made
+      and identical(made, drawn)
+      and identical(surveyed.towers, marked)
+  }
+
+  claim before report.describe(_, described, _) {
+    last Survey.new(surveyed, _) returned _ and identical(surveyed, described)
+  }
+
   claim before ppm.encode(encoded) {
     last picture.draw returned drawn and identical(drawn, encoded)
   }
