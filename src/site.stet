@@ -73,6 +73,13 @@ fn Site.bearings_of(self, point: Vec2<F64>) -> List<Bearing> {
     }
   }
 
+  // Two towers on one spot give equal bearings, so the other claims would leave room for a stray.
+  claim every bearing in result {
+    any tower in @towers {
+      @reaches(tower, point) and identical(bearing, @terrain.bearing(tower, point))
+    }
+  }
+
   claim result.size == @towers.count(tower => @reaches(tower, point))
 
   @towers.filter(tower => @reaches(tower, point)).map(tower => @terrain.bearing(tower, point))
