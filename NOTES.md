@@ -7,6 +7,7 @@
   either way.
 - **Is the crossing angle that of the true bearings, or the bent ones?** Here it's the bent ones,
   since those are what a crew plots. So the seed moves the edge of the hatching a little.
+- REVIEWS.md has more choices for the owner, under "For the owner to decide".
 
 ## Rules that must always hold
 1. A cell is hatched exactly when fewer than two towers reach it, or its best crossing angle, in
@@ -30,8 +31,10 @@
 - The summary's errors cover only the cells that aren't hatched. Of two middle values, the median
   is the larger.
 - A layout may have fewer than two towers, and towers may share a spot or stand off the map.
+- If an option other than `-t` is given twice, the last one counts, for all the towers.
 - At `--zoom 1`, towers aren't marked.
-- `--out` replaces a file without asking. It can't be a pipe or standard output.
+- `--out` replaces a file without asking. It can't be a pipe or `/dev/stdout`. If standard output
+  is redirected to the same file, the map is saved and the legend is lost without a warning.
 - To keep the arithmetic in range, coordinates are within 1e9 m of the origin, lengths are from
   0.001 to 1e9 m, a grid's side has at most 1,000,000 cells, and `--zoom` is at most 1,000.
 - The picture is made in memory. If it doesn't fit, the run stops and saves no map.

@@ -15,7 +15,8 @@ North is up. Cells run from pale yellow to dark red as the error grows, in eight
 `--band-width` and a last colour for anything above them. Grey hatching means that fewer than two
 towers reach a cell, and blue that no two bearings cross at a safe angle. Dots are towers.
 
-It exits with 2 for a wrong option, and with 1 if the map or the legend can't be written.
+It exits with 2 for a wrong option, with 1 if the map or the legend can't be written, and with 102
+if the map doesn't fit in memory.
 
 ## The model
 Each tower in range takes a bearing on the cell's centre. The hills turn that bearing by a smooth
@@ -27,11 +28,15 @@ cross at the angle `c`, fixes scatter by `s * sqrt(a² + b²) / sin(c)`. The bia
 where the bearings meet. The expected error is `sqrt(scatter² + shift²)`, and a cell shows the
 smallest of those among its safe pairs.
 
+That formula holds while the crossing angle is many times the bearing error. With an error of 5
+degrees at a crossing of 30, most fixes are still within it, but a few land very much further off.
+
 ## What's proved
 The proofs are about runs that finish. They don't rule out a crash, or running out of memory.
 - A cell is hatched exactly when fewer than two towers reach it, or every pair of its bearings
   crosses below the threshold. A shaded cell's error is the smallest among its safe pairs. Working
-  out the distances, bearings, angles and each pair's error is only tested.
+  out where a cell is, which towers reach it, their bearings and angles, and each pair's error is
+  only tested.
 - Adding a tower, anywhere in the list, never hatches a cell or raises its error.
 - An error gets the shade of the band that holds it. A larger error never gets a lighter shade, and
   every error above the top band gets the last colour.
@@ -44,7 +49,7 @@ The proofs are about runs that finish. They don't rule out a crash, or running o
 - The legend counts every cell once, under the colour that it has on the map, and is made from the
   same cells and bands as the picture. Its labels, shares and printing are only tested.
 - The summary's count of usable cells, and their best, median and worst errors, are right. Printing
-  them, and turning a cell into its coordinates, are only tested.
+  them is only tested.
 
 ## What's checked as it runs
 No crossing angle or error is NaN, and no error is negative. Either would stop the run, with no map
@@ -56,5 +61,8 @@ saved. That no option can cause one is only tested, at the ends of every range.
   its options and save the map.
 - On small generated layouts, each cell's colour in the saved file, the legend and the summary agree
   with a plain model of the whole program.
-- The expected error agrees with a simulation of thousands of plotted fixes.
+- On flat ground, cells at exactly a tower's range, under a tower or in line with two are judged as
+  exact arithmetic would judge them, with decimal lengths too.
+- The expected error agrees with a simulation of thousands of plotted fixes, for a bearing error of
+  1 degree and crossings of 35 degrees or more.
 - Options are read and refused as described, and a failed run never leaves half a map.
