@@ -33,8 +33,8 @@
 - A layout may have fewer than two towers, and towers may share a spot or stand off the map.
 - If an option other than `-t` is given twice, the last one counts, for all the towers.
 - At `--zoom 1`, towers aren't marked.
-- `--out` replaces a file without asking. It can't be a pipe or `/dev/stdout`. If standard output
-  is redirected to the same file, the map is saved and the legend is lost without a warning.
+- `--out` replaces a file without asking. It can't be a pipe or `/dev/stdout`. If standard
+  output is redirected to the same file, the map is saved and the legend is lost without a warning.
 - To keep the arithmetic in range, coordinates are within 1e9 m of the origin, lengths are from
   0.001 to 1e9 m, a grid's side has at most 1,000,000 cells, and `--zoom` is at most 1,000.
 - The picture is made in memory. If it doesn't fit, the run stops and saves no map.
