@@ -9,9 +9,18 @@ fn with_tool(scene: fn()) {
   scenarios.run(main, autostart: false, files: [("old.ppm", "an earlier map")], scene)
 }
 
-// Later options override those in `layout`.
+// Adds the options in `more` to `layout`. Each but -t takes the place of any with the same name.
+fn layout_with(more: Str) -> Text {
+  var command = ""
+  for option in layout.words().list().chunks(2) {
+    if option[0] == "-t" or not more.words().has(option[0]) { command.add("{option.join(" ")} ") }
+  }
+
+  command + more
+}
+
 fn map_with(more: Str) -> List<u8> {
-  expect run_command("{layout} {more} -o map.ppm").exit_code == 0
+  expect run_command("{layout_with(more)} -o map.ppm").exit_code == 0
   read_file_bytes("map.ppm") else panic("no map was saved")
 }
 
@@ -28,9 +37,10 @@ test "the same options give the same file, and each option changes it" with scen
   with_tool(() => {
     first = map_with("--band-width 5")
     expect map_with("--band-width 5") == first
+    expect map_with("--band-width 10") != first
     for change in [
       "-t 450,600", "--range 400", "--bearing-error 1", "--cell-size 80", "--min-angle 60.5",
-      "--max-bias 0", "--hill-size 300", "--seed 1", "--band-width 10",
+      "--max-bias 0", "--hill-size 300", "--seed 1",
     ] {
       expect map_with("--band-width 5 {change}") != first
     }
@@ -70,7 +80,7 @@ table Mistake     | words: Str           | message: Str {
 test "a wrong option exits with 2, and leaves the old map alone" with scenarios {
   mistake = each(Mistake.all)
   with_tool(() => {
-    ran = run_command("{layout} {mistake.words} -o old.ppm")
+    ran = run_command("{layout_with(mistake.words)} -o old.ppm")
     expect ran.exit_code == 2 and ran.stdout == ""
     expect ran.stderr.starts_with("fixmap: {mistake.message}")
     expect scenarios.read_file("old.ppm") == "an earlier map"
