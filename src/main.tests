@@ -87,6 +87,37 @@ test "a wrong option exits with 2, and leaves the old map alone" with scenarios 
   })
 }
 
+fn refusal_of_repeated(name: Str) -> CommandResult {
+  CommandResult { exit_code: 2, stderr: "fixmap: {name} was given twice (see --help)\n" }
+}
+
+test "a range for each tower is refused" with scenarios {
+  with_tool(() => {
+    masts = "-t 1500,1200 --range 800 -t 3300,1300 --range 800 -t 2400,2400 --range 2400"
+    ran = run_command("{masts} --bearing-error 2 --grid 200x150 --seed 7 -o map.ppm")
+    expect ran == refusal_of_repeated("--range")
+    expect read_file_bytes("map.ppm") is none
+  })
+}
+
+const two_masts = "-t 0,0 --tower 1100,0 --range 2400 --bearing-error 2"
+const four_cells = "--grid 2x2 --cell-size 500 --max-bias 0"
+
+test "a second seed, file or bearing error is refused, and no map is saved" with scenarios {
+  error_for_each = "-t 0,0 --bearing-error 5 -t 1100,0 --bearing-error 1"
+  (command, name) = each(
+    ("{two_masts} {four_cells} --seed 7 --seed 8 -o map.ppm", "--seed"),
+    ("{two_masts} {four_cells} --seed 7 --seed=7 -o map.ppm", "--seed"),
+    ("{two_masts} {four_cells} -o first.ppm --out second.ppm", "--out"),
+    ("{error_for_each} --range 2400 --grid 2x2 -o map.ppm", "--bearing-error"),
+  )
+
+  with_tool(() => {
+    expect run_command(command) == refusal_of_repeated(name)
+    for file in ["map.ppm", "first.ppm", "second.ppm"] { expect read_file_bytes(file) is none }
+  })
+}
+
 // A NaN in a bearing or an error would panic.
 test "the ends of every option's range give a map" with scenarios {
   towers = "-t -1e9,1e9 -t 1e9,0 -t 0,1e9 -t 0,0 -t 0.0005,0.0005 -t 0.0005000000000000001,0.0005"
