@@ -118,6 +118,72 @@ test "a second seed, file or bearing error is refused, and no map is saved" with
   })
 }
 
+// `long` is an option's name in --help, and `first` and `second` are valid values for it.
+table Option    | long: Str         | first: Str | second: Str | short: Str = "" {
+  tower         | "--tower"         | "0,0"      | "40,0"      | "-t"
+  range         | "--range"         | "500"      | "20"
+  bearing_error | "--bearing-error" | "2"        | "5"
+  grid          | "--grid"          | "2x2"      | "3x1"
+  cell_size     | "--cell-size"     | "25"       | "10"
+  min_angle     | "--min-angle"     | "30"       | "60"
+  max_bias      | "--max-bias"      | "3"        | "0"
+  hill_size     | "--hill-size"     | "1000"     | "50"
+  seed          | "--seed"          | "0"        | "8"
+  band_width    | "--band-width"    | "25"       | "1"
+  zoom          | "--zoom"          | "4"        | "1"
+  out           | "--out"           | "old.ppm"  | "new.ppm"   | "-o"
+}
+
+test "the table of options has all those in --help" with scenarios {
+  with_tool(() => {
+    names = run_command("--help").stdout.words().filter(word => word.starts_with("--"))
+    expect names == Option.all.map(option => option.long) + ["--help"]
+  })
+}
+
+data Mention { option: Option, is_short: Bool, is_joined: Bool, has_second_value: Bool }
+type Mentions = List<Mention> where it.size <= 8
+
+fn Mention.words(self) -> Text {
+  (name, joint) = if @is_short and @option.short != "" {
+    (@option.short, "")
+  } else {
+    (@option.long, "=")
+  }
+
+  value = if @has_second_value { @option.second } else { @option.first }
+  "{name}{if @is_joined { joint } else { " " }}{value}"
+}
+
+// Runs these mentions, followed by any required option that they leave out.
+fn check_repeats(mentions: [Mention]) {
+  times = Map.of(Option.all, option => (option, mentions.count(given => given.option == option)))
+  var words = mentions.map(mention => mention.words())
+  for option in [Option.range, :bearing_error, :grid, :out] {
+    if times[option] == 0 { words.push("{option.long} {option.first}") }
+  }
+
+  ran = run_command(words.join(" "))
+  repeated = Option.all.filter(option => option != :tower and times[option] > 1)
+  if repeated.is_empty() {
+    expect ran.exit_code == 0 and ran.stdout.contains(" {times[:tower]}, with a range of ")
+  } else {
+    expect repeated.any(option => ran == refusal_of_repeated(option.long))
+    expect scenarios.read_file("old.ppm") == "an earlier map"
+    expect read_file_bytes("new.ppm") is none
+  }
+}
+
+test "only a tower can be given twice, even in the same words" with scenarios {
+  option = each(Option.all)
+  mention = Mention { option, is_short: true, is_joined: false, has_second_value: false }
+  with_tool(() => check_repeats([mention, mention]))
+}
+
+test "a command is refused just when it repeats an option but -t" (given: Mentions) with scenarios {
+  with_tool(() => check_repeats(given))
+}
+
 // A NaN in a bearing or an error would panic.
 test "the ends of every option's range give a map" with scenarios {
   towers = "-t -1e9,1e9 -t 1e9,0 -t 0,1e9 -t 0,0 -t 0.0005,0.0005 -t 0.0005000000000000001,0.0005"
