@@ -19,6 +19,8 @@
 5. The same seed and layout always give the same file.
 6. The legend counts every cell once, under the colour that it has on the map.
 7. Adding a tower never hatches a cell, or raises its error.
+8. No value that I give on the command line is silently dropped in favour of another.
+9. A refused command leaves my files as they were.
 
 ## Other rules
 - How far a cell's centre is east and north of a tower is taken to the nearest micrometre, as is
@@ -31,7 +33,10 @@
 - The summary's errors cover only the cells that aren't hatched. Of two middle values, the median
   is the larger.
 - A layout may have fewer than two towers, and towers may share a spot or stand off the map.
-- If an option other than `-t` is given twice, the last one counts, for all the towers.
+- An option's short and long names are one option, and `--range=800` is the same as `--range 800`.
+  If several options are repeated, the refusal names just one, by its long name.
+- The command line is read only as far as `-h` or `--help`, so a repeat after that isn't refused.
+  The help is printed, and no map is made.
 - At `--zoom 1`, towers aren't marked.
 - `--out` replaces a file without asking. It can't be a pipe or `/dev/stdout`. If standard
   output is redirected to the same file, the map is saved and the legend is lost without a warning.

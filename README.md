@@ -7,16 +7,18 @@ saves a PPM picture, and prints a legend and a summary.
     tmp/main -t 1500,1200 -t 3300,1300 -t 2400,2400 --range 2400 --bearing-error 2 \
       --grid 200x150 --seed 7 -o map.ppm
 
-Each `-t X,Y` is a tower, in metres east and north of the map's south-west corner. Cells are 25 m
-wide unless you give `--cell-size`. `--help` lists the other options, such as the safe angle
-(`--min-angle`, 30 degrees) and the strength of the hills (`--max-bias`, 3 degrees).
+Each `-t X,Y` is a tower, in metres east and north of the map's south-west corner. All towers share
+one range and one bearing error. Cells are 25 m wide unless you give `--cell-size`. `--help` lists
+the other options, such as the safe angle (`--min-angle`, 30 degrees) and the strength of the hills
+(`--max-bias`, 3 degrees). Only `-t` (or `--tower`) can be repeated. Any other option that's given
+twice is refused, even with the same value.
 
 North is up. Cells run from pale yellow to dark red as the error grows, in eight bands of
 `--band-width` and a last colour for anything above them. Grey hatching means that fewer than two
 towers reach a cell, and blue that no two bearings cross at a safe angle. Dots are towers.
 
-It exits with 2 for a wrong option, with 1 if the map or the legend can't be written, and with 102
-if the map doesn't fit in memory.
+It exits with 2 for a wrong or repeated option, with 1 if the map or the legend can't be written,
+and with 102 if the map doesn't fit in memory.
 
 ## The model
 Each tower in range takes a bearing on the cell's centre. The hills turn that bearing by a smooth

@@ -36,7 +36,7 @@ fn main() -> u8 {
       and identical(map_bands, legend_bands)
   }
 
-  chosen = cli.read<Options>("fixmap") catch e { return cli.report(e) }
+  chosen = cli.read<Options>("fixmap", reject_repeats: true) catch e { return cli.report(e) }
   (site, bands) = (chosen.site(), chosen.bands())
   map = Survey(site, chosen.map_grid())
   image = picture.draw(map, site.towers, bands, chosen.zoom)
