@@ -243,6 +243,71 @@ test "the legend and the summary go to standard output" with scenarios {
   })
 }
 
+const unmarked_line = "Towers aren't marked at zoom 1."
+const marked_line = "A white dot in a black ring is a tower."
+
+fn four_cells_report(tower_line: Str) -> Text {
+  """
+    Colour       Expected error                    Cells  Share
+    #fffacd      up to 25 m                            0   0.0%
+    #fee696      up to 50 m                            3  75.0%
+    #fdc869      up to 75 m                            1  25.0%
+    #faa24b      up to 100 m                           0   0.0%
+    #f0783a      up to 125 m                           0   0.0%
+    #dc4c32      up to 150 m                           0   0.0%
+    #b82a30      up to 175 m                           0   0.0%
+    #88142e      up to 200 m                           0   0.0%
+    #480828      over 200 m                            0   0.0%
+    #3c6096 \\\\\\  best crossing below 30.0 degrees      0   0.0%
+    #aaaaaa ///  fewer than two towers reach           0   0.0%
+    {tower_line}
+
+    Map           2 x 2 cells of 500 m
+    Towers        2, with a range of 2400 m
+    Usable        4 of 4 (100.0%)
+    Best error    37.9 m at 250,250
+    Median error  50.0 m
+    Worst error   52.4 m at 250,750
+
+    """
+}
+
+test "the legend says that towers aren't marked at zoom 1, and only there" with scenarios {
+  (zoom, tower_line) = each((1, unmarked_line), (2, marked_line))
+  with_tool(() => {
+    expect run_command("{two_masts} {four_cells} --zoom {zoom} -o map.ppm")
+      == CommandResult { stdout: four_cells_report(tower_line) }
+  })
+}
+
+const towerless_report = """
+  Colour       Expected error                    Cells   Share
+  #fffacd      up to 25 m                            0    0.0%
+  #fee696      up to 50 m                            0    0.0%
+  #fdc869      up to 75 m                            0    0.0%
+  #faa24b      up to 100 m                           0    0.0%
+  #f0783a      up to 125 m                           0    0.0%
+  #dc4c32      up to 150 m                           0    0.0%
+  #b82a30      up to 175 m                           0    0.0%
+  #88142e      up to 200 m                           0    0.0%
+  #480828      over 200 m                            0    0.0%
+  #3c6096 \\\\\\  best crossing below 30.0 degrees      0    0.0%
+  #aaaaaa ///  fewer than two towers reach           4  100.0%
+  Towers aren't marked at zoom 1.
+
+  Map     2 x 2 cells of 25 m
+  Towers  0, with a range of 2400 m
+  Usable  0 of 4 (0.0%)
+
+  """
+
+test "it says so at zoom 1 with no towers too" with scenarios {
+  with_tool(() => {
+    expect run_command("--range 2400 --bearing-error 2 --grid 2x2 --zoom 1 -o map.ppm")
+      == CommandResult { stdout: towerless_report }
+  })
+}
+
 test "the summary keeps the fractions of small lengths, and groups large counts" with scenarios {
   with_tool(() => {
     pair = "-t 0.125,-3 -t -4,0.125 --range 7.5 --bearing-error 2 --max-bias 0 --cell-size 0.25"
