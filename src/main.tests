@@ -308,6 +308,25 @@ test "it says so at zoom 1 with no towers too" with scenarios {
   })
 }
 
+type TwentyMetres = Int where 0 <= it <= 20
+type TowersOnMap = List<(TwentyMetres, TwentyMetres)> where 1 <= it.size <= 3
+type SmallZoom = Int where 1 <= it <= 20
+
+test "the legend describes a dot just when towers on the map have one" (
+  places: TowersOnMap,
+  zoom: SmallZoom,
+) with scenarios {
+  towers = places.map(((x, y)) => "-t {x},{y}").join(" ")
+  rest = "--range 15 --bearing-error 2 --grid 2x2 --cell-size 10 --zoom {zoom} -o map.ppm"
+  with_tool(() => {
+    printed = run_command("{towers} {rest}").stdout
+    saved = read_file_bytes("map.ppm") else panic("no map was saved")
+    has_dot = saved.last_items(12 * zoom * zoom).chunks(3).any(rgb => codec.hex(rgb) == "ffffff")
+    expect printed.contains(marked_line) == has_dot
+    expect printed.contains(unmarked_line) == not has_dot
+  })
+}
+
 test "the summary keeps the fractions of small lengths, and groups large counts" with scenarios {
   with_tool(() => {
     pair = "-t 0.125,-3 -t -4,0.125 --range 7.5 --bearing-error 2 --max-bias 0 --cell-size 0.25"
@@ -492,6 +511,8 @@ fn check_against_model(plan: Plan) {
 
     expect lines[line + 1] == "#{colours[0]} {label} {count} {share}%"
   }
+
+  expect lines[12] == if plan.zoom == 1 { unmarked_line } else { marked_line }
 
   errors = cells.filter_map(cell => cell.error).sorted()
   expect lines[14] == "Map {plan.columns} x {plan.rows} cells of 100 m"
