@@ -37,7 +37,8 @@
   If several options are repeated, the refusal names just one, by its long name.
 - The command line is read only as far as `-h` or `--help`, so a repeat after that isn't refused.
   The help is printed, and no map is made.
-- At `--zoom 1`, towers aren't marked.
+- At `--zoom 1`, the legend says "Towers aren't marked at zoom 1." At any other zoom it describes a
+  tower's mark. Neither depends on how many towers there are, or where they stand.
 - `--out` replaces a file without asking. It can't be a pipe or `/dev/stdout`. If standard
   output is redirected to the same file, the map is saved and the legend is lost without a warning.
 - To keep the arithmetic in range, coordinates are within 1e9 m of the origin, lengths are from

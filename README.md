@@ -15,7 +15,8 @@ twice is refused, even with the same value.
 
 North is up. Cells run from pale yellow to dark red as the error grows, in eight bands of
 `--band-width` and a last colour for anything above them. Grey hatching means that fewer than two
-towers reach a cell, and blue that no two bearings cross at a safe angle. Dots are towers.
+towers reach a cell, and blue that no two bearings cross at a safe angle. Dots are towers. At
+`--zoom 1` towers aren't marked, and the legend says so.
 
 It exits with 2 for a wrong or repeated option, with 1 if the map or the legend can't be written,
 and with 102 if the map doesn't fit in memory.

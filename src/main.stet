@@ -21,7 +21,7 @@ fn main() -> u8 {
       and identical(surveyed.towers, marked)
   }
 
-  claim before report.describe(_, described, _) {
+  claim before report.describe(_, described, _, _) {
     last Survey.new(surveyed, _) returned _ and identical(surveyed, described)
   }
 
@@ -29,11 +29,12 @@ fn main() -> u8 {
     last picture.draw returned drawn and identical(drawn, encoded)
   }
 
-  // The legend describes the cells and the bands that were drawn.
-  claim before report.describe(described, _, legend_bands) {
-    last picture.draw(drawn, _, map_bands, _) returned _
+  // The legend describes the cells, the bands and the zoom that were drawn.
+  claim before report.describe(described, _, legend_bands, legend_zoom) {
+    last picture.draw(drawn, _, map_bands, map_zoom) returned _
       and identical(drawn, described)
       and identical(map_bands, legend_bands)
+      and map_zoom == legend_zoom
   }
 
   chosen = cli.read<Options>("fixmap", reject_repeats: true) catch e { return cli.report(e) }
@@ -46,7 +47,7 @@ fn main() -> u8 {
     return io.report(1, "fixmap: {e}")
   }
 
-  io.write_stdout(report.describe(map, site, bands)) catch e {
+  io.write_stdout(report.describe(map, site, bands, chosen.zoom)) catch e {
     return io.report(1, "fixmap: the map was saved, but the legend was lost: {e}")
   }
 

@@ -3,7 +3,7 @@ import codec
 import unicode
 import ./fix { Crossing, Quality }
 import ./palette { Bands, Shade, band_count, shades }
-import ./picture { out_of_reach_hatch, shows, unsafe_crossing_hatch }
+import ./picture { Zoom, marks_towers, out_of_reach_hatch, shows, unsafe_crossing_hatch }
 import ./ppm { Colour }
 import ./site { Site }
 import ./statistics { CellError }
@@ -123,6 +123,11 @@ fn located(map: Survey, place: CellError) -> Text {
   "{error_text(place.error)} at {centre.x.round_to(6)},{centre.y.round_to(6)}"
 }
 
-pub fn describe(map: Survey, site: Site, bands: Bands) -> Text {
-  "{legend(map, site, bands)}A white dot in a black ring is a tower.\n\n{summary(map, site)}"
+fn tower_line(zoom: Zoom) -> Text {
+  if not marks_towers(zoom) { return "Towers aren't marked at zoom {zoom}." }
+  "A white dot in a black ring is a tower."
+}
+
+pub fn describe(map: Survey, site: Site, bands: Bands, zoom: Zoom) -> Text {
+  "{legend(map, site, bands)}{tower_line(zoom)}\n\n{summary(map, site)}"
 }
