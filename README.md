@@ -53,6 +53,7 @@ The proofs are about runs that finish. They don't rule out a crash, or running o
   same cells and bands as the picture. Its labels, shares and printing are only tested.
 - The summary's count of usable cells, and their best, median and worst errors, are right. Printing
   them is only tested.
+- A refused command, which exits with 2, touches no file. Which commands are refused is only tested.
 
 ## What's checked as it runs
 No crossing angle or error is NaN, and no error is negative. Either would stop the run, with no map

@@ -14,6 +14,10 @@ fn main() -> u8 {
   claim never uses Env except [cli.read]
   claim never uses files except [io.save_with]
 
+  // A refused command leaves every file as it was.
+  claim if result == 2 { io.save_with never called }
+  claim before io.save_with { cli.read returned _ }
+
   // The towers that are marked, and the layout that's described, are the ones that were surveyed.
   claim before picture.draw(drawn, marked, _, _) {
     last Survey.new(surveyed, _) returned made
