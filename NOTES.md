@@ -1,13 +1,7 @@
 # Notes
 
 ## Open questions
-- **Which pair is "the best pair"?** Here it's the one with the smallest expected error, among those
-  that cross at a safe angle. It could also mean the widest crossing, but that often comes from far
-  towers, and made a layout of fifty towers look worse than one of three. The hatching is the same
-  either way.
-- **Is the crossing angle that of the true bearings, or the bent ones?** Here it's the bent ones,
-  since those are what a crew plots. So the seed moves the edge of the hatching a little.
-- REVIEWS.md has more choices for the owner, under "For the owner to decide".
+None.
 
 ## Rules that must always hold
 1. A cell is hatched exactly when fewer than two towers reach it, or its best crossing angle, in
@@ -27,12 +21,19 @@
   the range.
 - A tower reaches a cell whose centre is at exactly its range. Hills don't block a signal.
 - A crossing angle is the acute one, from 0 to 90 degrees, rounded to the nearest tenth.
+- Crossing angles are those of the bent bearings, so the seed moves the edge of the hatching a
+  little.
+- Bearings are whole lines, so two that meet behind a tower do cross.
+- The best pair is the safe pair with the smallest expected error.
+- The safe angle doesn't depend on the bearing error, and the command gives no warning where the
+  error formula stops holding.
 - A tower on a cell's very centre reaches it but has no bearing, so its pairs cross at 0 degrees.
 - With `--min-angle 0`, parallel bearings get the last colour, and their error prints as "unbounded".
 - A band includes its upper limit.
 - The summary's errors cover only the cells that aren't hatched. Of two middle values, the median
   is the larger.
 - A layout may have fewer than two towers, and towers may share a spot or stand off the map.
+- Real layouts have a few dozen towers at most, so it's fine that time grows with their square.
 - An option's short and long names are one option, and `--range=800` is the same as `--range 800`.
   If several options are repeated, the refusal names just one, by its long name.
 - The command line is read only as far as `-h` or `--help`, so a repeat after that isn't refused.
@@ -41,6 +42,7 @@
   tower's mark. Neither depends on how many towers there are, or where they stand.
 - `--out` replaces a file without asking. It can't be a pipe or `/dev/stdout`. If standard
   output is redirected to the same file, the map is saved and the legend is lost without a warning.
+  That isn't refused, and the program is to get no more access in order to notice it.
 - To keep the arithmetic in range, coordinates are within 1e9 m of the origin, lengths are from
   0.001 to 1e9 m, a grid's side has at most 1,000,000 cells, and `--zoom` is at most 1,000.
 - The picture is made in memory. If it doesn't fit, the run stops and saves no map.

@@ -50,7 +50,8 @@ The proofs are about runs that finish. They don't rule out a crash, or running o
 - The PPM's header reads back as the picture's width and height, and is followed by exactly three
   bytes for each pixel, which are its colour. Saving those bytes is only tested.
 - The legend counts every cell once, under the colour that it has on the map, and is made from the
-  same cells and bands as the picture. Its labels, shares and printing are only tested.
+  same cells, bands and zoom as the picture. Its labels, shares, line on towers and printing are
+  only tested.
 - The summary's count of usable cells, and their best, median and worst errors, are right. Printing
   them is only tested.
 - A refused command, which exits with 2, touches no file. Which commands are refused is only tested.
@@ -69,4 +70,6 @@ saved. That no option can cause one is only tested, at the ends of every range.
   exact arithmetic would judge them, with decimal lengths too.
 - The expected error agrees with a simulation of thousands of plotted fixes, for a bearing error of
   1 degree and crossings of 35 degrees or more.
-- Options are read and refused as described, and a failed run never leaves half a map.
+- With a tower on the map, the legend describes a tower's dot exactly when the picture has one.
+- Options are read and refused as described, including a repeat of each one in any spelling, and a
+  failed run never leaves half a map.

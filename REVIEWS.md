@@ -19,8 +19,8 @@ All three came from rounding decimal lengths to floats. Each command also needs 
 - `main` could mark the wrong towers, or describe another layout in the legend.
 - Where two towers shared a spot, one of their bearings could have been anything.
 
-### For the owner to decide
-These are left as they were, along with the two open questions in NOTES.md.
+### Questions for the owner, since settled
+These describe the program at the time of the review. NOTES.md and README.md have the answers.
 - **Should the safe angle depend on the bearing error?** For two towers 1 km off that cross at 30
   degrees, the formula gives 99 m for a bearing error of 2 degrees, and simulated fixes give 103 m.
   For 5 degrees it gives 247 m. About 70% of fixes are still within that, but a few are so far off
