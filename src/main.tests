@@ -118,6 +118,15 @@ test "a second seed, file or bearing error is refused, and no map is saved" with
   })
 }
 
+test "a repeat is refused before --help, and isn't read after it" with scenarios {
+  with_tool(() => {
+    expect run_command("--seed 7 --seed 8 --help") == refusal_of_repeated("--seed")
+    helped = run_command("--help -h {layout} --seed 7 --seed 8 -o old.ppm")
+    expect helped.exit_code == 0 and helped.stdout.starts_with("usage: fixmap")
+    expect scenarios.read_file("old.ppm") == "an earlier map"
+  })
+}
+
 // `long` is an option's name in --help, and `first` and `second` are valid values for it.
 table Option    | long: Str         | first: Str | second: Str | short: Str = "" {
   tower         | "--tower"         | "0,0"      | "40,0"      | "-t"
