@@ -15,6 +15,11 @@ None.
 7. Adding a tower never hatches a cell, or raises its error.
 8. No value that I give on the command line is silently dropped in favour of another.
 9. A refused command leaves my files as they were.
+10. No other choice of N candidates puts more of the study area on target than the one that's ranked
+    first.
+11. The saved map, legend and summary are byte for byte those that I get by giving the chosen sites
+    with `-t`. Each rank's counts are those that its sites get by `-t`, with the same target and area.
+12. Without `--target`, nothing about a study area is worked out or printed.
 
 ## Other rules
 - How far a cell's centre is east and north of a tower is taken to the nearest micrometre, as is
@@ -43,6 +48,17 @@ None.
 - `--out` replaces a file without asking. It can't be a pipe or `/dev/stdout`. If standard
   output is redirected to the same file, the map is saved and the legend is lost without a warning.
   That isn't refused, and the program is to get no more access in order to notice it.
+- An area's corners are taken to the nearest micrometre, as the cells' centres are. Any run of
+  whitespace separates two corners, so there can be none after a comma.
+- An outline may repeat a corner, or enclose nothing. The cells on it still belong, even on an edge
+  that's drawn twice.
+- Sites are compared to the nearest micrometre, as they're printed. That decides their order, and
+  whether a candidate is on the same spot as another or as a tower. A chosen mast still stands
+  exactly where it was given.
+- A cell whose error is "unbounded" is usable, and is never on target.
+- `--choose` picks N sites even if some of them add nothing, or no choice has a usable cell.
+- The ranking's counts are grouped with commas, like the summary's.
+- If a command has several mistakes, the refusal names just one.
 - To keep the arithmetic in range, coordinates are within 1e9 m of the origin, lengths are from
   0.001 to 1e9 m, a grid's side has at most 1,000,000 cells, and `--zoom` is at most 1,000.
 - The picture is made in memory. If it doesn't fit, the run stops and saves no map.
