@@ -19,6 +19,8 @@ pub data Quality =
 
 pub fn Quality.is_hatched(self) -> Bool { self is not :usable(_) }
 
+pub fn Quality.is_within(self, limit: F64) -> Bool { self is :usable(error) and error <= limit }
+
 // Bearings that point at each other are as parallel as two that point the same way.
 pub fn crossing_of(a: Bearing, b: Bearing) -> Crossing {
   degrees = space.signed_angle_between(a.measured, b.measured).abs().to_degrees()

@@ -51,7 +51,9 @@ fn main() -> u8 {
     return io.report(1, "fixmap: {e}")
   }
 
-  io.write_stdout(report.describe(map, site, bands, chosen.zoom)) catch e {
+  var printed = report.describe(map, site, bands, chosen.zoom)
+  if chosen.study() is some(study) { printed.add("\n{report.describe_study(map, study)}") }
+  io.write_stdout(printed) catch e {
     return io.report(1, "fixmap: the map was saved, but the legend was lost: {e}")
   }
 

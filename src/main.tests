@@ -75,6 +75,8 @@ table Mistake     | words: Str           | message: Str {
   long_grid       | "--grid 1x1000001"   | "--grid must be COLUMNSxROWS"
   huge_zoom       | "--zoom 1001"        | "--zoom must be 1 to 1000"
   no_zoom         | "--zoom 0"           | "--zoom must be 1 to 1000"
+  no_target       | "--target 0.0009"    | "--target: must be from 0.001"
+  huge_target     | "--target 1.1e9"     | "--target: must be from 0.001"
 }
 
 test "a wrong option exits with 2, and leaves the old map alone" with scenarios {
@@ -140,6 +142,7 @@ table Option    | long: Str         | first: Str | second: Str | short: Str = ""
   seed          | "--seed"          | "0"        | "8"
   band_width    | "--band-width"    | "25"       | "1"
   zoom          | "--zoom"          | "4"        | "1"
+  target        | "--target"        | "75"       | "5"
   out           | "--out"           | "old.ppm"  | "new.ppm"   | "-o"
 }
 
@@ -559,4 +562,40 @@ test "so do those of a map with every kind of cell" with scenarios {
   }
 
   with_tool(() => check_against_model(plan))
+}
+
+const whole_map_report = """
+  Colour       Expected error                    Cells  Share
+  #fffacd      up to 25 m                            0   0.0%
+  #fee696      up to 50 m                            8   0.4%
+  #fdc869      up to 75 m                          498  26.9%
+  #faa24b      up to 100 m                         275  14.9%
+  #f0783a      up to 125 m                         157   8.5%
+  #dc4c32      up to 150 m                         160   8.6%
+  #b82a30      up to 175 m                         140   7.6%
+  #88142e      up to 200 m                         111   6.0%
+  #480828      over 200 m                           60   3.2%
+  #3c6096 \\\\\\  best crossing below 30.0 degrees     56   3.0%
+  #aaaaaa ///  fewer than two towers reach         385  20.8%
+  A white dot in a black ring is a tower.
+
+  Map           50 x 37 cells of 100 m
+  Towers        3, with a range of 2400 m
+  Usable        1,409 of 1,850 (76.2%)
+  Best error    47.2 m at 3150,2250
+  Median error  90.6 m
+  Worst error   255.1 m at 3950,3250
+
+  Study area    1,850 of 1,850 cells
+  Usable in it  1,409 of 1,850 (76.2%)
+  On target     607 of 1,850 (32.8%) within 82.5 m
+
+  """
+
+test "with a target and no area, the whole map is scored" with scenarios {
+  with_tool(() => {
+    masts = "-t 1500,1200 -t 3300,1300 -t 2400,2400 --range 2400 --bearing-error 2"
+    expect run_command("{masts} --grid 50x37 --cell-size 100 --seed 7 --target 82.5 -o map.ppm")
+      == CommandResult { stdout: whole_map_report }
+  })
 }

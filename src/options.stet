@@ -3,6 +3,7 @@ import cli
 import ./palette { Bands }
 import ./picture { Zoom }
 import ./site { Coordinate, Degrees, Length, Site, Terrain, Tower }
+import ./study { Study }
 import ./survey { Grid, Side }
 
 // Maps the expected error of radio fixes from a layout of towers. Lengths are in metres, and angles
@@ -19,6 +20,7 @@ pub data Options {
   seed: u64 = 0,               // which hills to imagine
   band_width: Length = 25.0,   // the error that each of the eight colour bands spans
   zoom: Zoom = 4,              // the pixels along a cell's side
+  target: Length?,             // the largest error that the study can accept; scores the layout
   out: cli.File,               // the PPM file to write
 }
 
@@ -32,6 +34,7 @@ pub Options is cli.Cli {
   max_bias as "--max-bias DEGREES",
   hill_size as "--hill-size METRES",
   band_width as "--band-width METRES",
+  target as "--target METRES",
   out as "-o --out FILE"
 }
 
@@ -84,3 +87,9 @@ pub fn Options.map_grid(self) -> Grid {
 }
 
 pub fn Options.bands(self) -> Bands { Bands { width: @band_width } }
+
+// Returns none if there's no target.
+pub fn Options.study(self) -> Study? {
+  target = try @target
+  Study { cells: List.filled_by(@grid.columns * @grid.rows, cell => cell), target }
+}

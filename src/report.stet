@@ -7,6 +7,7 @@ import ./picture { Zoom, marks_towers, out_of_reach_hatch, shows, unsafe_crossin
 import ./ppm { Colour }
 import ./site { Site }
 import ./statistics { CellError }
+import ./study { Study }
 import ./survey { Survey }
 
 // How many cells each line of the legend stands for.
@@ -42,6 +43,10 @@ fn error_text(error: F64) -> Text {
 fn degrees(tenths: Int) -> Text { "{tenths / 10}.{tenths % 10} degrees" }
 
 fn percent(count: Int, total: Int) -> Text { "{(100.0 * F64(count) / F64(total)).to_fixed(1)}%" }
+
+fn out_of(count: Int, total: Int) -> Text { "{count.with_commas()} of {total.with_commas()}" }
+
+fn share(count: Int, total: Int) -> Text { "{out_of(count, total)} ({percent(count, total)})" }
 
 fn hex(colour: Colour) -> Text { "#{codec.hex([colour.red, colour.green, colour.blue])}" }
 
@@ -101,12 +106,10 @@ fn legend(map: Survey, site: Site, bands: Bands) -> Text {
 
 fn summary(map: Survey, site: Site) -> Text {
   (grid, found) = (map.grid, statistics.of(map.cells))
-  usable = found?.usable else 0
-  total = map.cells.size
   var rows: List<List<Text>> = [
     ["Map", "{grid.columns} x {grid.rows} cells of {metres(grid.cell_size)}"],
     ["Towers", "{site.towers.size}, with a range of {metres(site.range)}"],
-    ["Usable", "{usable.with_commas()} of {total.with_commas()} ({percent(usable, total)})"],
+    ["Usable", share(found?.usable else 0, map.cells.size)],
   ]
 
   if found is some(errors) {
@@ -130,4 +133,15 @@ fn tower_line(zoom: Zoom) -> Text {
 
 pub fn describe(map: Survey, site: Site, bands: Bands, zoom: Zoom) -> Text {
   "{legend(map, site, bands)}{tower_line(zoom)}\n\n{summary(map, site)}"
+}
+
+pub fn describe_study(map: Survey, study: Study) -> Text {
+  (score, total) = (study.score(map), study.cells.size)
+  rows: List<List<Text>> = [
+    ["Study area", "{out_of(total, map.cells.size)} cells"],
+    ["Usable in it", share(score.usable, total)],
+    ["On target", "{share(score.on_target, total)} within {metres(study.target)}"],
+  ]
+
+  unicode.format_table(rows, [])
 }

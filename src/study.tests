@@ -1,0 +1,24 @@
+import ./site { Site, Terrain, Tower }
+import ./survey { Grid }
+
+const flat = Terrain { seed: 0, max_bias: 0.0, hill_size: 1000.0 }
+
+// The first cell is north of the towers, and the second is on the line between them.
+fn two_cells(threshold: Int) -> Survey {
+  towers = [Tower { x: -50.0, y: 50.0 }, Tower { x: 150.0, y: 50.0 }]
+  site = Site { towers, range: 500.0, bearing_error: 2.0, threshold, terrain: flat }
+  Survey(site, Grid { columns: 1, rows: 2, cell_size: 100.0 })
+}
+
+test "an error of exactly the target is on target, and isn't rounded to get there" {
+  map = two_cells(300)
+  :usable(error) = map.cells[0] else panic("it's hatched")
+  expect Study { cells: [0, 1], target: error }.score(map) == Score { on_target: 1, usable: 1 }
+
+  just_below = F64.from_bits(error.bits() - 1)
+  expect Study { cells: [0, 1], target: just_below }.score(map) == Score { on_target: 0, usable: 1 }
+}
+
+test "an unbounded error is usable, and misses the largest target" {
+  expect Study { cells: [1], target: 1e9 }.score(two_cells(0)) == Score { on_target: 0, usable: 1 }
+}
