@@ -42,6 +42,11 @@ fn main() -> u8 {
   }
 
   chosen = cli.read<Options>("fixmap", reject_repeats: true) catch e { return cli.report(e) }
+  study = chosen.study()
+  if study is some(wanted) and wanted.cells.is_empty() {
+    return cli.report(cli.invalid("fixmap", "--area doesn't hold the centre of any cell"))
+  }
+
   (site, bands) = (chosen.site(), chosen.bands())
   map = Survey(site, chosen.map_grid())
   image = picture.draw(map, site.towers, bands, chosen.zoom)
@@ -52,7 +57,7 @@ fn main() -> u8 {
   }
 
   var printed = report.describe(map, site, bands, chosen.zoom)
-  if chosen.study() is some(study) { printed.add("\n{report.describe_study(map, study)}") }
+  if study is some(wanted) { printed.add("\n{report.describe_study(map, wanted)}") }
   io.write_stdout(printed) catch e {
     return io.report(1, "fixmap: the map was saved, but the legend was lost: {e}")
   }

@@ -130,20 +130,21 @@ test "a repeat is refused before --help, and isn't read after it" with scenarios
 }
 
 // `long` is an option's name in --help, and `first` and `second` are valid values for it.
-table Option    | long: Str         | first: Str | second: Str | short: Str = "" {
-  tower         | "--tower"         | "0,0"      | "40,0"      | "-t"
-  range         | "--range"         | "500"      | "20"
-  bearing_error | "--bearing-error" | "2"        | "5"
-  grid          | "--grid"          | "2x2"      | "3x1"
-  cell_size     | "--cell-size"     | "25"       | "10"
-  min_angle     | "--min-angle"     | "30"       | "60"
-  max_bias      | "--max-bias"      | "3"        | "0"
-  hill_size     | "--hill-size"     | "1000"     | "50"
-  seed          | "--seed"          | "0"        | "8"
-  band_width    | "--band-width"    | "25"       | "1"
-  zoom          | "--zoom"          | "4"        | "1"
-  target        | "--target"        | "75"       | "5"
-  out           | "--out"           | "old.ppm"  | "new.ppm"   | "-o"
+table Option    | long: Str         | first: Str        | second: Str | short: Str = "" {
+  tower         | "--tower"         | "0,0"             | "40,0"      | "-t"
+  range         | "--range"         | "500"             | "20"
+  bearing_error | "--bearing-error" | "2"               | "5"
+  grid          | "--grid"          | "2x2"             | "3x1"
+  cell_size     | "--cell-size"     | "25"              | "10"
+  min_angle     | "--min-angle"     | "30"              | "60"
+  max_bias      | "--max-bias"      | "3"               | "0"
+  hill_size     | "--hill-size"     | "1000"            | "50"
+  seed          | "--seed"          | "0"               | "8"
+  band_width    | "--band-width"    | "25"              | "1"
+  zoom          | "--zoom"          | "4"               | "1"
+  target        | "--target"        | "75"              | "5"
+  area          | "--area"          | "'0,0 99,0 0,99'" | "'0,0 50,0 0,50'"
+  out           | "--out"           | "old.ppm"         | "new.ppm"   | "-o"
 }
 
 test "the table of options has all those in --help" with scenarios {
@@ -174,6 +175,8 @@ fn check_repeats(mentions: [Mention]) {
   for option in [Option.range, :bearing_error, :grid, :out] {
     if times[option] == 0 { words.push("{option.long} {option.first}") }
   }
+
+  if times[:area] > 0 and times[:target] == 0 { words.push("--target 75") }
 
   ran = run_command(words.join(" "))
   repeated = Option.all.filter(option => option != :tower and times[option] > 1)
@@ -598,4 +601,86 @@ test "with a target and no area, the whole map is scored" with scenarios {
     expect run_command("{masts} --grid 50x37 --cell-size 100 --seed 7 --target 82.5 -o map.ppm")
       == CommandResult { stdout: whole_map_report }
   })
+}
+
+const notched_report = """
+  Colour       Expected error                    Cells  Share
+  #fffacd      up to 25 m                            0   0.0%
+  #fee696      up to 50 m                            3  20.0%
+  #fdc869      up to 75 m                            2  13.3%
+  #faa24b      up to 100 m                           3  20.0%
+  #f0783a      up to 125 m                           1   6.7%
+  #dc4c32      up to 150 m                           0   0.0%
+  #b82a30      up to 175 m                           0   0.0%
+  #88142e      up to 200 m                           0   0.0%
+  #480828      over 200 m                            0   0.0%
+  #3c6096 \\\\\\  best crossing below 30.0 degrees      1   6.7%
+  #aaaaaa ///  fewer than two towers reach           5  33.3%
+  A white dot in a black ring is a tower.
+
+  Map           5 x 3 cells of 500 m
+  Towers        2, with a range of 1900 m
+  Usable        9 of 15 (60.0%)
+  Best error    37.9 m at 250,250
+  Median error  61.7 m
+  Worst error   122.6 m at 1250,1250
+
+  Study area    9 of 15 cells
+  Usable in it  6 of 9 (66.7%)
+  On target     3 of 9 (33.3%) within 60 m
+
+  """
+
+test "an area may be concave, leave the map and run through cells' centres" with scenarios {
+  corners = "-300,-300 1750,250 1750,1250 750,250 250,1250 -300,1250".words().list()
+  outline = each(corners.join(" "), corners.reversed().join("  "))
+  with_tool(() => {
+    masts = "-t 0,0 -t 1100,0 --range 1900 --bearing-error 2 --grid 5x3 --cell-size 500"
+    expect run_command("{masts} --max-bias 0 --target 60 --area '{outline}' -o map.ppm")
+      == CommandResult { stdout: notched_report }
+  })
+}
+
+// A float can't hold these decimals. The first outline's long edge runs through three centres.
+test "a centre on the outline belongs, and one a micrometre outside doesn't" with scenarios {
+  (side, cells) = each(("36.9", 6), ("36.899999", 3))
+  with_tool(() => {
+    area = "--target 5 --area '0,0 {side},0 0,{side}'"
+    ran = run_command("--range 9 --bearing-error 2 --grid 3x3 --cell-size 12.3 {area} -o map.ppm")
+    expect ran.stdout.contains("Study area    {cells} of 9 cells\n")
+  })
+}
+
+fn check_refusal(more: Str, message: Str) {
+  masts = "-t 0,0 -t 1100,0 --range 2400 --bearing-error 2 --grid 3x2 --cell-size 500"
+  for file in ["old.ppm", "new.ppm"] {
+    ran = run_command("{masts} {more} -o {file}")
+    expect ran.exit_code == 2 and ran.stdout == ""
+    expect ran.stderr.starts_with("fixmap: {message}")
+  }
+
+  expect scenarios.read_file("old.ppm") == "an earlier map"
+  expect read_file_bytes("new.ppm") is none
+}
+
+test "an area is refused if it has no target, or holds no cell" with scenarios {
+  with_tool(() => {
+    check_refusal("--area '0,0 1500,0 1500,900'", "--area needs --target")
+    check_refusal("--target 75 --area '0,0 1500,0 1500,200'", "--area doesn't hold")
+  })
+}
+
+test "a malformed area is refused" with scenarios {
+  outline = each(
+    "",
+    "0,0 900,900",
+    "0,0 900,0 900",
+    "0,0 900,0 900, 900",
+    "0,0,900,0,900,900",
+    "0,0 900,0 nan,900",
+    "0,0 900,0 900,1.1e9",
+    "0,0 900,0 900,900 x",
+  )
+
+  with_tool(() => check_refusal("--target 75 --area '{outline}'", "--area must be three or more"))
 }

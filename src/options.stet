@@ -1,8 +1,9 @@
 // The command line.
 import cli
+import ./area { Area }
 import ./palette { Bands }
 import ./picture { Zoom }
-import ./site { Coordinate, Degrees, Length, Site, Terrain, Tower }
+import ./site { Coordinate, Degrees, Length, Place, Site, Terrain, Tower }
 import ./study { Study }
 import ./survey { Grid, Side }
 
@@ -21,8 +22,9 @@ pub data Options {
   band_width: Length = 25.0,   // the error that each of the eight colour bands spans
   zoom: Zoom = 4,              // the pixels along a cell's side
   target: Length?,             // the largest error that the study can accept; scores the layout
+  area: Outline?,              // the study area, as "X,Y X,Y X,Y ..." (the whole map by default)
   out: cli.File,               // the PPM file to write
-}
+} where area is none or target is not none, "--area needs --target"
 
 pub Options is cli.Cli {
   towers as "-t --tower X,Y",
@@ -35,6 +37,7 @@ pub Options is cli.Cli {
   hill_size as "--hill-size METRES",
   band_width as "--band-width METRES",
   target as "--target METRES",
+  area as "--area CORNERS",
   out as "-o --out FILE"
 }
 
@@ -55,7 +58,26 @@ pub Position is FromText {
   }
 }
 
+fn Position.place(self) -> Place { Place.at(@tower.position()) }
+
 fn read_coordinate(text: Str) -> Coordinate? { Coordinate.of(try text.trim().to_float()) }
+
+pub data Outline { corners: List<Position> }
+
+pub Outline is Shown {
+  fn text(self) -> Text { @corners.map(corner => "{corner}").join(" ") }
+}
+
+pub Outline is FromText {
+  misfit = "must be three or more corners X,Y, separated by spaces, each from -1e9 to 1e9"
+
+  fn read(text: Str) -> Outline? {
+    var corners = List<Position>()
+    for word in text.words() { corners.push(try Position.read(word)) }
+    if corners.size < 3 { return none }
+    Outline { corners }
+  }
+}
 
 pub data GridSize { columns: Side, rows: Side }
 
@@ -91,5 +113,6 @@ pub fn Options.bands(self) -> Bands { Bands { width: @band_width } }
 // Returns none if there's no target.
 pub fn Options.study(self) -> Study? {
   target = try @target
-  Study { cells: List.filled_by(@grid.columns * @grid.rows, cell => cell), target }
+  area = @area.map(outline => Area(outline.corners.map(corner => corner.place())))
+  Study(@map_grid(), area, target)
 }

@@ -19,10 +19,18 @@ pub fn Tower.position(self) -> Vec2<F64> { vec2<F64>(@x, @y) }
 // tower's foot or within its range. So offsets are whole micrometres, up to twice the longest
 // range.
 const max_offset = 2_000_000_000_000_000
-type Micrometres = Int where -max_offset <= it <= max_offset
+pub type Micrometres = Int where -max_offset <= it <= max_offset
 
 fn micrometres(metres: F64) -> Micrometres {
   (metres * 1e6).round().to_int_clamped(-max_offset, max_offset)
+}
+
+// A point, to the nearest micrometre. One that's further out than any tower or corner can be is
+// brought nearer, but stays beyond them all.
+pub data Place { x: Micrometres, y: Micrometres }
+
+pub fn Place.at(point: Vec2<F64>) -> Place {
+  Place { x: micrometres(point.x), y: micrometres(point.y) }
 }
 
 data Offset { east: Micrometres, north: Micrometres }

@@ -1,10 +1,19 @@
 // How much of the ground that the animals use gets a good enough fix.
-import ./site { Length }
-import ./survey { Survey }
+import parallel
+import ./area { Area }
+import ./site { Length, Place }
+import ./survey { Grid, Survey }
 
 // `cells` has the numbers of the study area's cells, and `target` is the largest error that the
 // study can accept.
 pub data Study { cells: List<Size>, target: Length }
+
+// With no outline, the study area is the whole map.
+pub fn Study.new(grid: Grid, outline: Area?, target: Length) -> Study {
+  all: List<Size> = List.filled_by(grid.columns * grid.rows, cell => cell)
+  some(area) = outline else return Study { cells: all, target }
+  Study { cells: parallel.filter(all, cell => area.holds(Place.at(grid.centre_of(cell)))), target }
+}
 
 // Both counts are of the study area's cells.
 pub data Score { on_target: Size, usable: Size }

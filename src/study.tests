@@ -1,5 +1,4 @@
 import ./site { Site, Terrain, Tower }
-import ./survey { Grid }
 
 const flat = Terrain { seed: 0, max_bias: 0.0, hill_size: 1000.0 }
 
@@ -21,4 +20,10 @@ test "an error of exactly the target is on target, and isn't rounded to get ther
 
 test "an unbounded error is usable, and misses the largest target" {
   expect Study { cells: [1], target: 1e9 }.score(two_cells(0)) == Score { on_target: 0, usable: 1 }
+}
+
+test "a centre that's a very long way off the outline isn't in it" {
+  corners = [(-1e9, -1e9), (1e9, -1e9), (1e9, 1e9), (-1e9, 1e9)]
+  area = Area(corners.map(((x, y)) => Place.at(Tower { x, y }.position())))
+  expect Study(Grid { columns: 5, rows: 5, cell_size: 1e9 }, area, 1.0).cells == [20]
 }
