@@ -105,6 +105,19 @@ pub fn Site.quality_at(self, point: Vec2<F64>) -> Quality uses nothing {
   fix.assess(@bearings_of(point), @bearing_error.to_radians(), @threshold)
 }
 
+// Returns none if the tower doesn't reach the point.
+pub fn Site.bearing_from(self, tower: Tower, point: Vec2<F64>) -> Bearing? {
+  if @reaches(tower, point) { @terrain.bearing(tower, point) } else { none }
+}
+
+// Whether there are two bearings, which cross safely and have an error of at most `limit`.
+pub fn Site.meet_within(self, first: Bearing?, second: Bearing?, limit: F64) -> Bool {
+  first is some(a)
+    and second is some(b)
+    and fix.crossing_of(a, b) >= @threshold
+    and fix.expected_error(a, b, @bearing_error.to_radians()) <= limit
+}
+
 // `more` is `site` with one more tower, anywhere in its list.
 pub proof fn another_tower_is_never_worse(site: Site, more: Site, at: Size, point: Vec2<F64>) {
   require at < more.towers.size, identical(site, Site { ..more, towers: more.towers.without(at) })
