@@ -3,7 +3,7 @@ import cli
 import ./area { Area }
 import ./palette { Bands }
 import ./picture { Zoom }
-import ./site { Coordinate, Degrees, Length, Place, Site, Terrain, Tower }
+import ./site { Coordinate, Degrees, Length, Site, Terrain, Tower }
 import ./study { Study }
 import ./survey { Grid, Side }
 
@@ -58,8 +58,6 @@ pub Position is FromText {
   }
 }
 
-fn Position.place(self) -> Place { Place.at(@tower.position()) }
-
 fn read_coordinate(text: Str) -> Coordinate? { Coordinate.of(try text.trim().to_float()) }
 
 pub data Outline { corners: List<Position> }
@@ -113,6 +111,6 @@ pub fn Options.bands(self) -> Bands { Bands { width: @band_width } }
 // Returns none if there's no target.
 pub fn Options.study(self) -> Study? {
   target = try @target
-  area = @area.map(outline => Area(outline.corners.map(corner => corner.place())))
+  area = @area.map(outline => Area(outline.corners.map(corner => corner.tower.place())))
   Study(@map_grid(), area, target)
 }

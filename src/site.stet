@@ -29,9 +29,13 @@ fn micrometres(metres: F64) -> Micrometres {
 // brought nearer, but stays beyond them all.
 pub data Place { x: Micrometres, y: Micrometres }
 
+pub Place is Ordered
+
 pub fn Place.at(point: Vec2<F64>) -> Place {
   Place { x: micrometres(point.x), y: micrometres(point.y) }
 }
+
+pub fn Tower.place(self) -> Place { Place.at(@position()) }
 
 data Offset { east: Micrometres, north: Micrometres }
 

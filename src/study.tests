@@ -24,6 +24,6 @@ test "an unbounded error is usable, and misses the largest target" {
 
 test "a centre that's a very long way off the outline isn't in it" {
   corners = [(-1e9, -1e9), (1e9, -1e9), (1e9, 1e9), (-1e9, 1e9)]
-  area = Area(corners.map(((x, y)) => Place.at(Tower { x, y }.position())))
+  area = Area(corners.map(((x, y)) => Tower { x, y }.place()))
   expect Study(Grid { columns: 5, rows: 5, cell_size: 1e9 }, area, 1.0).cells == [20]
 }
