@@ -41,23 +41,31 @@ fn main() -> u8 {
       and map_zoom == legend_zoom
   }
 
-  chosen = cli.read<Options>("fixmap", reject_repeats: true) catch e { return cli.report(e) }
-  study = chosen.study()
+  given = cli.read<Options>("fixmap", reject_repeats: true) catch e { return cli.report(e) }
+  study = given.study()
   if study is some(wanted) and wanted.cells.is_empty() {
     return cli.report(cli.invalid("fixmap", "--area doesn't hold the centre of any cell"))
   }
 
-  (site, bands) = (chosen.site(), chosen.bands())
-  map = Survey(site, chosen.map_grid())
-  image = picture.draw(map, site.towers, bands, chosen.zoom)
+  choices = given.rank_choices(study)
+  site = if choices.first() is some(best) {
+    given.site().joined_by(best.sites)
+  } else {
+    given.site()
+  }
+
+  bands = given.bands()
+  map = Survey(site, given.map_grid())
+  image = picture.draw(map, site.towers, bands, given.zoom)
 
   // Unlike io.save, this refuses /dev/stdout, where the legend would run on from the pixels.
-  io.save_with(chosen.out.path(), fill: add => add(ppm.encode(image))) catch e {
+  io.save_with(given.out.path(), fill: add => add(ppm.encode(image))) catch e {
     return io.report(1, "fixmap: {e}")
   }
 
-  var printed = report.describe(map, site, bands, chosen.zoom)
+  var printed = report.describe(map, site, bands, given.zoom)
   if study is some(wanted) { printed.add("\n{report.describe_study(map, wanted)}") }
+  if not choices.is_empty() { printed.add("\n{report.describe_ranking(choices)}") }
   io.write_stdout(printed) catch e {
     return io.report(1, "fixmap: the map was saved, but the legend was lost: {e}")
   }

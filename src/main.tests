@@ -144,6 +144,8 @@ table Option    | long: Str         | first: Str        | second: Str | short: S
   zoom          | "--zoom"          | "4"               | "1"
   target        | "--target"        | "75"              | "5"
   area          | "--area"          | "'0,0 99,0 0,99'" | "'0,0 50,0 0,50'"
+  candidate     | "--candidate"     | "0,40"            | "40,40"
+  choose        | "--choose"        | "1"               | "2"
   out           | "--out"           | "old.ppm"         | "new.ppm"   | "-o"
 }
 
@@ -168,7 +170,12 @@ fn Mention.words(self) -> Text {
   "{name}{if @is_joined { joint } else { " " }}{value}"
 }
 
-// Runs these mentions, followed by any required option that they leave out.
+const shared_spot_refusal = CommandResult {
+  exit_code: 2,
+  stderr: "fixmap: --candidate is on the same spot as another (see --help)\n",
+}
+
+// Runs these mentions, followed by any needed option that they leave out.
 fn check_repeats(mentions: [Mention]) {
   times = Map.of(Option.all, option => (option, mentions.count(given => given.option == option)))
   var words = mentions.map(mention => mention.words())
@@ -176,14 +183,22 @@ fn check_repeats(mentions: [Mention]) {
     if times[option] == 0 { words.push("{option.long} {option.first}") }
   }
 
-  if times[:area] > 0 and times[:target] == 0 { words.push("--target 75") }
+  is_choosing = times[:candidate] > 0 or times[:choose] > 0
+  if is_choosing { words.push("--candidate 10,70 --candidate 70,10") }
+  if is_choosing and times[:choose] == 0 { words.push("--choose 1") }
+  if (is_choosing or times[:area] > 0) and times[:target] == 0 { words.push("--target 75") }
 
   ran = run_command(words.join(" "))
-  repeated = Option.all.filter(option => option != :tower and times[option] > 1)
-  if repeated.is_empty() {
-    expect ran.exit_code == 0 and ran.stdout.contains(" {times[:tower]}, with a range of ")
+  repeated = Option.all.filter(option => option is not :tower | :candidate and times[option] > 1)
+  spots = mentions.filter(given => given.option == :candidate).map(given => given.has_second_value)
+  shares_spot = Set.of(spots).size < spots.size
+  if repeated.is_empty() and not shares_spot {
+    chooses_two = mentions.any(given => given.option == :choose and given.has_second_value)
+    masts = times[:tower] + Int(is_choosing) + Int(chooses_two)
+    expect ran.exit_code == 0 and ran.stdout.contains(" {masts}, with a range of ")
   } else {
     expect repeated.any(option => ran == refusal_of_repeated(option.long))
+      or (shares_spot and ran == shared_spot_refusal)
     expect scenarios.read_file("old.ppm") == "an earlier map"
     expect read_file_bytes("new.ppm") is none
   }
@@ -195,7 +210,8 @@ test "only a tower can be given twice, even in the same words" with scenarios {
   with_tool(() => check_repeats([mention, mention]))
 }
 
-test "a command is refused just when it repeats an option but -t" (given: Mentions) with scenarios {
+test "a command is refused just when it repeats an option or a candidate" (given: Mentions)
+    with scenarios {
   with_tool(() => check_repeats(given))
 }
 
@@ -683,4 +699,144 @@ test "a malformed area is refused" with scenarios {
   )
 
   with_tool(() => check_refusal("--target 75 --area '{outline}'", "--area must be three or more"))
+}
+
+const valley_report = """
+  Colour       Expected error                    Cells  Share
+  #fffacd      up to 25 m                            3   3.8%
+  #fee696      up to 50 m                            6   7.5%
+  #fdc869      up to 75 m                           22  27.5%
+  #faa24b      up to 100 m                          18  22.5%
+  #f0783a      up to 125 m                          14  17.5%
+  #dc4c32      up to 150 m                           4   5.0%
+  #b82a30      up to 175 m                           0   0.0%
+  #88142e      up to 200 m                           1   1.3%
+  #480828      over 200 m                            0   0.0%
+  #3c6096 \\\\\\  best crossing below 30.0 degrees      9  11.3%
+  #aaaaaa ///  fewer than two towers reach           3   3.8%
+  A white dot in a black ring is a tower.
+
+  Map           10 x 8 cells of 400 m
+  Towers        4, with a range of 2400 m
+  Usable        68 of 80 (85.0%)
+  Best error    21.6 m at 2200,1000
+  Median error  77.6 m
+  Worst error   187.3 m at 2600,3000
+
+  Study area    34 of 80 cells
+  Usable in it  33 of 34 (97.1%)
+  On target     20 of 34 (58.8%) within 75 m
+
+  Rank  On target  Usable  Sites
+     1         20      33  1800,1100 2500,2900
+     2         19      33  1000,1100 3400,900
+     3         18      33  1000,1100 2500,2900
+     4         18      29  300,2000 1000,1100
+     5         17      33  1800,1100 3400,900
+
+  """
+
+test "two of six candidates are chosen, in whatever order they're given" with scenarios {
+  sites = "2500,2900 1800,1100 2600,500 300,2000 1000,1100 3400,900".words().list()
+  offered = each(sites, sites.reversed()).map(site => "--candidate {site}").join(" ")
+  with_tool(() => {
+    masts = "-t 900,1700 -t 2000,700 --range 2400 --bearing-error 2 --grid 10x8 --cell-size 400"
+    area = "--target 75 --area '200,200 1300,200 3900,2100 3900,2900 2900,2900 200,1100'"
+    expect run_command("{masts} --seed 7 {area} {offered} --choose 2 -o map.ppm")
+      == CommandResult { stdout: valley_report }
+  })
+}
+
+const tied_report = """
+  Colour       Expected error                    Cells  Share
+  #fffacd      up to 25 m                            0   0.0%
+  #fee696      up to 50 m                            2  33.3%
+  #fdc869      up to 75 m                            2  33.3%
+  #faa24b      up to 100 m                           2  33.3%
+  #f0783a      up to 125 m                           0   0.0%
+  #dc4c32      up to 150 m                           0   0.0%
+  #b82a30      up to 175 m                           0   0.0%
+  #88142e      up to 200 m                           0   0.0%
+  #480828      over 200 m                            0   0.0%
+  #3c6096 \\\\\\  best crossing below 30.0 degrees      0   0.0%
+  #aaaaaa ///  fewer than two towers reach           0   0.0%
+  A white dot in a black ring is a tower.
+
+  Map           3 x 2 cells of 500 m
+  Towers        2, with a range of 2400 m
+  Usable        6 of 6 (100.0%)
+  Best error    33.4 m at 750,250
+  Median error  52.4 m
+  Worst error   88.6 m at 1250,750
+
+  Study area    6 of 6 cells
+  Usable in it  6 of 6 (100.0%)
+  On target     0 of 6 (0.0%) within 5 m
+
+  Rank  On target  Usable  Sites
+     1          0       6  1000,-20.5
+     2          0       5  900,100
+     3          0       5  1000,40
+     4          0       0  -9000,0
+
+  """
+
+test "with nothing on target, choices are ranked by usable cells and then by sites" with scenarios {
+  with_tool(() => {
+    mast = "-t 0,0 --range 2400 --bearing-error 2 --grid 3x2 --cell-size 500 --max-bias 0"
+    offered = "--candidate 1000,40 --candidate -9000,0 --candidate 1000,-20.5 --candidate 900,100"
+    expect run_command("{mast} --target 5 {offered} --choose 1 -o map.ppm")
+      == CommandResult { stdout: tied_report }
+  })
+}
+
+fn candidates_in_line(count: Int) -> Text {
+  List.filled_by(count, at => "--candidate {at},9").join(" ")
+}
+
+test "a choice that can't be made is refused" with scenarios {
+  pair = "--candidate 1000,40 --candidate 900,100"
+  (more, message) = each(
+    ("{pair} --choose 1", "--choose needs --target"),
+    ("--target 75 --candidate 900,100", "--candidate needs --choose"),
+    ("--target 75 {pair} --choose 0", "--choose must be 1 to 20"),
+    ("--target 75 {pair} --choose -1", "--choose must be 1 to 20"),
+    ("--target 75 {pair} --choose 3", "--choose is more than"),
+    ("--target 75 --choose 1", "--choose is more than the number of --candidate"),
+    ("--target 75 {candidates_in_line(21)} --choose 1", "--candidate: can be given at most 20"),
+    ("--target 75 --candidate 5 --choose 1", "--candidate must be X,Y"),
+    (
+      "--target 75 {pair} --candidate 1000.0,40 --choose 2",
+      "--candidate is on the same spot as an",
+    ),
+    (
+      "--target 75 {pair} --candidate 900,100.0000001 --choose 2",
+      "--candidate is on the same spot",
+    ),
+    ("--target 75 --candidate 1.1e3,-0 --choose 1", "--candidate is on the same spot as a tower"),
+    ("--target 75 {pair} --choose 1 --area '0,0 9,0 0,9'", "--area doesn't hold"),
+  )
+
+  with_tool(() => check_refusal(more, message))
+}
+
+test "twenty candidates can all be chosen, and towers may still share a spot" with scenarios {
+  with_tool(() => {
+    ran = run_command(
+      "{layout} -t 250,150 --target 9 {candidates_in_line(20)} --choose 20 -o map.ppm"
+    )
+    expect ran.exit_code == 0 and ran.stdout.contains(" 23, with a range of ")
+  })
+}
+
+test "the ranking groups large counts, and keeps sites a micrometre apart" with scenarios {
+  with_tool(() => {
+    mast = "-t -500,500 --range 9000 --bearing-error 2 --min-angle 0 --grid 40x30 --zoom 1"
+    offered = "--candidate 0.000001,-900 --candidate -0,-900 --choose 1"
+    expect run_command("{mast} --target 1e9 {offered} -o map.ppm").stdout.lines().last_items(3) == [
+      "Rank  On target  Usable  Sites",
+      "   1      1,200   1,200  0,-900",
+      "   2      1,200   1,200  0.000001,-900",
+    ]
+  })
 }

@@ -3,6 +3,7 @@ import cli
 import ./area { Area }
 import ./palette { Bands }
 import ./picture { Zoom }
+import ./ranking { Choice }
 import ./site { Coordinate, Degrees, Length, Site, Terrain, Tower }
 import ./study { Study }
 import ./survey { Grid, Side }
@@ -21,10 +22,33 @@ pub data Options {
   seed: u64 = 0,               // which hills to imagine
   band_width: Length = 25.0,   // the error that each of the eight colour bands spans
   zoom: Zoom = 4,              // the pixels along a cell's side
-  target: Length?,             // the largest error that the study can accept; scores the layout
+  target: Length?,             // the largest error that the study can accept
   area: Outline?,              // the study area, as "X,Y X,Y X,Y ..." (the whole map by default)
+  candidates: Candidates,      // a site where a mast could stand; give up to 20
+  choose: ChoiceSize?,         // how many candidates to pick, by the target
   out: cli.File,               // the PPM file to write
-} where area is none or target is not none, "--area needs --target"
+}
+  where area is none or target is not none, "--area needs --target",
+    choose is none or target is not none, "--choose needs --target",
+    candidates.is_empty() or choose is not none, "--candidate needs --choose",
+    (choose else 0) <= candidates.size, "--choose is more than the number of --candidate sites",
+    are_apart(candidates), "--candidate is on the same spot as another",
+    not any_shares_spot(candidates, towers), "--candidate is on the same spot as a tower"
+
+const max_candidates = 20
+
+pub type Candidates = List<Position>
+  where it.size <= max_candidates, "can be given at most 20 times"
+
+pub type ChoiceSize = Int where 1 <= it <= max_candidates
+
+fn are_apart(sites: [Position]) -> Bool {
+  Set.of(sites.map(site => site.tower.place())).size == sites.size
+}
+
+fn any_shares_spot(sites: [Position], others: [Position]) -> Bool {
+  sites.any(site => others.any(other => other.tower.place() == site.tower.place()))
+}
 
 pub Options is cli.Cli {
   towers as "-t --tower X,Y",
@@ -38,6 +62,8 @@ pub Options is cli.Cli {
   band_width as "--band-width METRES",
   target as "--target METRES",
   area as "--area CORNERS",
+  candidates as "--candidate X,Y",
+  choose as "--choose N",
   out as "-o --out FILE"
 }
 
@@ -92,6 +118,7 @@ pub GridSize is FromText {
   }
 }
 
+// The layout has the -t towers, and no candidates.
 pub fn Options.site(self) -> Site {
   Site {
     towers: @towers.map(position => position.tower),
@@ -113,4 +140,10 @@ pub fn Options.study(self) -> Study? {
   target = try @target
   area = @area.map(outline => Area(outline.corners.map(corner => corner.tower.place())))
   Study(@map_grid(), area, target)
+}
+
+// Returns the choices with the best first, or an empty list if there's nothing to choose.
+pub fn Options.rank_choices(self, study: Study?) -> List<Choice> {
+  (some(count), some(wanted)) = (@choose, study) else return []
+  ranking.rank(@site(), @candidates.map(position => position.tower), count, @map_grid(), wanted)
 }

@@ -1,10 +1,12 @@
 // The legend and the summary.
 import codec
 import unicode
+import vectors { Vec2 }
 import ./fix { Crossing, Quality }
 import ./palette { Bands, Shade, band_count, shades }
 import ./picture { Zoom, marks_towers, out_of_reach_hatch, shows, unsafe_crossing_hatch }
 import ./ppm { Colour }
+import ./ranking { Choice }
 import ./site { Site }
 import ./statistics { CellError }
 import ./study { Study }
@@ -35,6 +37,8 @@ fn tally(cells: [Quality], bands: Bands) -> Tally {
 
 // Rounds away the noise in a product such as 3 * 0.1.
 fn metres(length: F64) -> Text { "{length.round_to(6)} m" }
+
+fn position(point: Vec2<F64>) -> Text { "{point.x.round_to(6)},{point.y.round_to(6)}" }
 
 fn error_text(error: F64) -> Text {
   if error.is_finite() { "{error.to_fixed(1)} m" } else { "unbounded" }
@@ -122,8 +126,7 @@ fn summary(map: Survey, site: Site) -> Text {
 }
 
 fn located(map: Survey, place: CellError) -> Text {
-  centre = map.grid.centre_of(place.cell)
-  "{error_text(place.error)} at {centre.x.round_to(6)},{centre.y.round_to(6)}"
+  "{error_text(place.error)} at {position(map.grid.centre_of(place.cell))}"
 }
 
 fn tower_line(zoom: Zoom) -> Text {
@@ -144,4 +147,21 @@ pub fn describe_study(map: Survey, study: Study) -> Text {
   ]
 
   unicode.format_table(rows, [])
+}
+
+const ranks_shown = 5
+
+pub fn describe_ranking(choices: [Choice]) -> Text {
+  var rows: List<List<Text>> = [["Rank", "On target", "Usable", "Sites"]]
+  for at, choice in choices.first_items(ranks_shown) {
+    sites = choice.sites.map(tower => position(tower.position())).join(" ")
+    rows.push([
+      "{at + 1}",
+      choice.score.on_target.with_commas(),
+      choice.score.usable.with_commas(),
+      sites,
+    ])
+  }
+
+  unicode.format_table(rows, [:right, :right, :right, :left])
 }

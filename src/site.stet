@@ -74,6 +74,8 @@ pub data Site {
   terrain: Terrain,
 }
 
+pub fn Site.joined_by(self, masts: [Tower]) -> Site { Site { ..self, towers: @towers + masts } }
+
 fn Site.reaches(self, tower: Tower, point: Vec2<F64>) -> Bool {
   tower.offset_to(point).is_within(micrometres(@range))
 }
