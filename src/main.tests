@@ -840,3 +840,50 @@ test "the ranking groups large counts, and keeps sites a micrometre apart" with 
     ]
   })
 }
+
+type Offers = List<(Step, Step)> where 1 <= it.size <= 4
+type Metres = Int where 1 <= it <= 60
+
+fn given_as(option: Str, sites: [Str]) -> Text { sites.map(site => "{option} {site}").join(" ") }
+
+// Returns the first number on the line that starts with `label`.
+fn count_after(label: Str, printed: Str) -> Text {
+  (_, some(rest)) = printed.cut_text("\n{label}") else panic("the line is missing")
+  rest.words().first() else panic("the line has no count")
+}
+
+test "a choice gives the same map and counts as its sites do by -t" (
+  plan: Plan,
+  offers: Offers,
+  drawn_count: Small,
+  target: Metres,
+  corners: ((Step, Step), (Step, Step))?,
+) with scenarios {
+  // A candidate that shares a spot is refused, so each one is nudged off the towers and the others.
+  sites = List.filled_by(offers.size, at => "{50 * offers[at].0}.{at + 1},{50 * offers[at].1}")
+  count = min(drawn_count, sites.size)
+  area = corners.map(((a, b)) => "--area '50,50 {50 * a.0},{50 * a.1} {50 * b.0},{50 * b.1}'")
+  scoring = "{plan.command()} --target {target} {area else ""}"
+  with_tool(() => {
+    offered = given_as("--candidate", sites.map(site => site[..]))
+    printed = run_command("{scoring} {offered} --choose {count}").stdout
+    saved = read_file_bytes("map.ppm") else panic("no map was saved")
+    (top, some(ranks)) =
+      printed.cut_text("\nRank  On target  Usable  Sites\n") else panic("there's no ranking")
+
+    for at, line in ranks.lines() {
+      words = line.words().list()
+      expect words[0] == "{at + 1}" and words.size == 3 + count
+      masts = given_as("-t", words[3..])
+      scored = run_command("{masts} {scoring}").stdout
+      expect words[1] == count_after("On target", scored)
+      expect words[2] == count_after("Usable in it", scored)
+      if at > 0 { continue }
+
+      expect top == scored
+      plain = run_command("{masts} {plan.command()}")
+      expect top.starts_with("{plain.stdout}\nStudy area")
+      expect read_file_bytes("map.ppm") == saved
+    }
+  })
+}

@@ -36,6 +36,22 @@ check_size 1000000 1 1
 check_size 1 1000000 1
 check_size 2 1 1000
 
+# The most choices there can be, with every mast in reach of every cell, take under a minute. The
+# map and the report are those of the best choice's sites, given as towers.
+candidates=$(for i in $(seq 20); do echo --candidate $((i * 1777 % 5000)),$((i * i * 613 % 3750)); done)
+valley='-t 2500,1900 --range 9000 --bearing-error 2 --grid 200x150 --seed 7'
+started=$(date +%s)
+"$PROGRAM" $valley --target 40 $candidates --choose 10 -o chosen.ppm > chosen.txt
+[ $(($(date +%s) - started)) -lt 60 ] || fail "choosing 10 of 20 took a minute or more"
+set -- $(tail -n 5 chosen.txt | head -n 1)
+[ "$1" = 1 ] && [ $# -eq 13 ] || fail "the first of five ranks doesn't have ten sites"
+grep -q "^On target  *$2 of " chosen.txt || fail "the first rank's count on target is wrong"
+grep -q "^Usable in it  *$3 of " chosen.txt || fail "the first rank's usable count is wrong"
+shift 3
+"$PROGRAM" $(printf -- '-t %s ' "$@") $valley -o given.ppm > given.txt
+cmp chosen.ppm given.ppm
+head -n "$(wc -l < given.txt)" chosen.txt | cmp - given.txt
+
 # The picture can't share standard output with the legend.
 if "$PROGRAM" $layout --grid 2x2 -o /dev/stdout > mixed 2> err; then fail "it wrote to stdout"; fi
 [ ! -s mixed ] || fail "it printed part of a map"
