@@ -124,6 +124,57 @@ pub fn Site.meet_within(self, first: Bearing?, second: Bearing?, limit: F64) -> 
     and fix.expected_error(a, b, @bearing_error.to_radians()) <= limit
 }
 
+pub spec fn Site.pair_fixes(self, a: Tower, b: Tower, point: Vec2<F64>, limit: F64) -> Bool {
+  @meet_within(@bearing_from(a, point), @bearing_from(b, point), limit)
+}
+
+pub spec fn Site.any_pair_fixes(self, masts: [Tower], point: Vec2<F64>, limit: F64) -> Bool {
+  any j in 0..masts.size {
+    any i in 0..j { @pair_fixes(masts[i], masts[j], point, limit) }
+  }
+}
+
+// Filtering keeps the order, so the pairs that are left are the pairs whose items are both kept.
+proof fn pairs_of_filter<T: Exact>(xs: [T], keep: fn(T) -> Bool, is_good: fn(T, T) -> Bool) {
+  spec kept = xs.filter(keep)
+  claim (any j in 0..kept.size {
+    any i in 0..j { is_good(kept[i], kept[j]) }
+  })
+    == any j in 0..xs.size {
+      any i in 0..j { keep(xs[i]) and keep(xs[j]) and is_good(xs[i], xs[j]) }
+    }
+}
+
+// A place is within a limit just when some two of the towers would put it there by themselves.
+pub proof fn one_pair_is_enough(site: Site, point: Vec2<F64>, limit: F64) {
+  claim if site.quality_at(point) returns quality {
+    quality.is_within(limit) == site.any_pair_fixes(site.towers, point, limit)
+  }
+
+  near = site.towers.filter(tower => site.reaches(tower, point))
+  bearings = site.bearings_of(point)
+  prove bearings.size == near.size
+  prove every i in 0..near.size { identical(bearings[i], site.terrain.bearing(near[i], point)) }
+  prove every i in 0..near.size { site.reaches(near[i], point) }
+  prove every j in 0..near.size {
+    every i in 0..j {
+      site.pair_fixes(near[i], near[j], point, limit)
+        == site.meet_within(bearings[i], bearings[j], limit)
+    }
+  }
+
+  prove site.quality_at(point).is_within(limit) == any j in 0..bearings.size {
+    any i in 0..j { site.meet_within(bearings[i], bearings[j], limit) }
+  }
+
+  prove site.quality_at(point).is_within(limit) == site.any_pair_fixes(near, point, limit)
+  pairs_of_filter(
+    site.towers,
+    tower => site.reaches(tower, point),
+    (a, b) => site.pair_fixes(a, b, point, limit),
+  )
+}
+
 // `more` is `site` with one more tower, anywhere in its list.
 pub proof fn another_tower_is_never_worse(site: Site, more: Site, at: Size, point: Vec2<F64>) {
   require at < more.towers.size, identical(site, Site { ..more, towers: more.towers.without(at) })

@@ -1,0 +1,160 @@
+// Why the table of pairs gives the same counts as judging each layout afresh.
+part of coverage
+
+// A pair of masts is two towers, a tower and a candidate, or two candidates.
+proof fn a_pair_is_in_the_table(
+  site: Site,
+  candidates: [Tower],
+  picks: [Size],
+  point: Vec2<F64>,
+  limit: F64,
+) {
+  require picks.size > 0, are_picks(picks, candidates.size)
+
+  claim site.any_pair_fixes(site.towers + picked(candidates, picks), point, limit)
+    == any b in 0..picks.size {
+      any a in 0..=b {
+        is_fixed_by(picks[b], picks[a], site, candidates, point, limit)
+      }
+    }
+
+  masts = picked(candidates, picks)
+  prove every b in 0..picks.size { identical(masts[b], candidates[picks[b]]) }
+  pairs_of_join(site.towers, masts, (a, b) => site.pair_fixes(a, b, point, limit))
+  prove if site.any_pair_fixes(site.towers, point, limit) {
+    is_fixed_by(picks[0], picks[0], site, candidates, point, limit)
+  }
+
+  prove every b in 0..picks.size {
+    every a in 0..b {
+      is_fixed_by(picks[b], picks[a], site, candidates, point, limit)
+        == site.pair_fixes(masts[a], masts[b], point, limit)
+    }
+  }
+
+  prove every b in 0..picks.size {
+    is_fixed_by(picks[b], picks[b], site, candidates, point, limit)
+      == (site.any_pair_fixes(site.towers, point, limit)
+        or any tower in site.towers { site.pair_fixes(tower, masts[b], point, limit) })
+  }
+}
+
+spec fn any_pair<T: Exact>(xs: [T], is_good: fn(T, T) -> Bool) -> Bool {
+  any j in 0..xs.size {
+    any i in 0..j { is_good(xs[i], xs[j]) }
+  }
+}
+
+proof fn pairs_of_join<T: Exact>(xs: [T], ys: [T], is_good: fn(T, T) -> Bool) {
+  claim any_pair(xs + ys, is_good)
+    == (any_pair(xs, is_good) or any_pair(ys, is_good) or any y in ys {
+      any x in xs { is_good(x, y) }
+    })
+
+  both = xs + ys
+  prove every i in 0..xs.size { identical(both[i], xs[i]) }
+  prove every j in 0..ys.size { identical(both[xs.size + j], ys[j]) }
+}
+
+proof fn count_by_position(flags: [Bool], size: Int, f: fn(Int) -> Bool) {
+  require flags.size <= size, every at in 0..size { f(at) == (at < flags.size and flags[at]) }
+
+  claim range_list(0, size).count(f) == flags.count(flag => flag)
+  decreases size
+
+  if size > flags.size {
+    count_by_position(flags, size - 1, f)
+  } else if size > 0 {
+    count_by_position(flags[..size - 1], size - 1, f)
+    prove flags == flags[..size - 1] + [flags[size - 1]]
+    count_join(flags[..size - 1], [flags[size - 1]], flag => flag)
+    prove f(size - 1) == flags[size - 1]
+  }
+}
+
+proof fn a_block_counts_its_points(
+  block: Block,
+  site: Site,
+  candidates: [Tower],
+  points: [Vec2<F64>],
+  limit: F64,
+  picks: [Size],
+  flags: [Bool],
+) {
+  require block.is_of(site, candidates, points, limit)
+  require picks.size > 0, are_picks(picks, candidates.size)
+  require are_fixed(flags, site, picked(candidates, picks), points, limit)
+
+  claim block.count_marked(picks) == flags.count(flag => flag)
+
+  prove every bit in 0..block_size {
+    every b in 0..picks.size {
+      every a in 0..=b {
+        block.marks(picks[b], picks[a], bit)
+          == (bit < points.size
+            and is_fixed_by(picks[b], picks[a], site, candidates, points[bit], limit))
+      }
+    }
+  }
+
+  prove every bit in 0..points.size { block.marks_any(picks, picks.size, bit) == flags[bit] } by {
+    a_pair_is_in_the_table(site, candidates, picks, points[bit], limit)
+  }
+
+  count_by_position(flags, block_size, bit => block.marks_any(picks, picks.size, bit))
+}
+
+proof fn blocks_count_their_points(
+  coverage: Coverage,
+  done: Int,
+  site: Site,
+  candidates: [Tower],
+  points: [Vec2<F64>],
+  limit: F64,
+  picks: [Size],
+  flags: [Bool],
+) {
+  require coverage.is_of(site, candidates, points, limit), 0 <= done <= coverage.blocks.size
+  require picks.size > 0, are_picks(picks, candidates.size)
+  require are_fixed(flags, site, picked(candidates, picks), points, limit)
+
+  claim coverage.blocks[..done].sum(block => block.count_marked(picks))
+    == flags[..min(done * block_size, flags.size)].count(flag => flag)
+  decreases done
+
+  if done > 0 {
+    (start, end) = ((done - 1) * block_size, min(done * block_size, points.size))
+    blocks_count_their_points(coverage, done - 1, site, candidates, points, limit, picks, flags)
+    a_block_counts_its_points(
+      coverage.blocks[done - 1],
+      site,
+      candidates,
+      points[start..end],
+      limit,
+      picks,
+      flags[start..end],
+    )
+    prove flags[..end] == flags[..start] + flags[start..end]
+    count_join(flags[..start], flags[start..end], flag => flag)
+  }
+}
+
+pub proof fn the_count_is_right(
+  coverage: Coverage,
+  site: Site,
+  candidates: [Tower],
+  points: [Vec2<F64>],
+  limit: F64,
+  picks: [Size],
+  flags: [Bool],
+) {
+  require coverage.is_of(site, candidates, points, limit)
+  require picks.size > 0, are_picks(picks, candidates.size)
+  require are_fixed(flags, site, picked(candidates, picks), points, limit)
+
+  claim coverage.count_marked(picks) == flags.count(flag => flag)
+
+  blocks_count_their_points(
+    coverage, coverage.blocks.size, site, candidates, points, limit, picks, flags,
+  )
+}
