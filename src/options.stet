@@ -144,6 +144,8 @@ pub fn Options.study(self) -> Study? {
 
 // Returns the choices with the best first, or an empty list if there's nothing to choose.
 pub fn Options.rank_choices(self, study: Study?) -> List<Choice> {
+  proved require if study is some(wanted) { wanted.fits(@map_grid()) }
+
   (some(count), some(wanted)) = (@choose, study) else return []
   ranking.rank(@site(), @candidates.map(position => position.tower), count, @map_grid(), wanted)
 }

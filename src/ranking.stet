@@ -1,40 +1,150 @@
 // Ranks every way of choosing some of the candidate sites.
+part proofs/ranking
+
 import parallel
-import ./coverage { Coverage }
-import ./site { Place, Site, Tower }
+import vectors { Vec2 }
+import ./coverage { Coverage, are_fixed, are_picks, picked, the_count_is_right }
+import ./site { Site, Tower, a_pair_ignores_other_masts, one_pair_is_enough }
 import ./study { Score, Study }
-import ./survey { Grid }
+import ./survey { Grid, Survey }
 
-// `sites` are the chosen candidates, sorted by X and then Y.
-pub data Choice { sites: List<Tower>, score: Score }
-
-// The choice with the smaller key ranks first.
-fn Choice.key(self) -> (Int, Int, List<Place>) {
-  (-@score.on_target, -@score.usable, @sites.map(tower => tower.place()))
-}
+// `sites` are the chosen candidates, sorted by X and then Y. `picks` are their positions among all
+// the candidates in that order, so comparing two choices' picks compares their sites.
+pub data Choice { picks: List<Size>, sites: List<Tower>, score: Score }
 
 // Returns every rising list of `count` numbers below `total`.
 fn combinations(total: Size, count: Size) -> List<List<Size>> {
+  claim every picks in result { picks.size == count and are_picks(picks, total) }
+  claim every picks: List<Size> {
+    if picks.size == count and are_picks(picks, total) { result.has(picks) }
+  } by {
+    last_pick_is_high_enough(picks, total)
+  }
+
   if count == 0 { return [[]] }
   if count > total { return [] }
   last = total - 1
-  combinations(last, count) + combinations(last, count - 1).map(picks => picks + [last])
+  skipping = combinations(last, count)
+  shorter = combinations(last, count - 1)
+  taking = shorter.map(picks => picks + [last])
+  proof both_halves_are_complete(total, count, skipping, shorter, taking)
+  skipping + taking
+}
+
+fn in_order(candidates: [Tower]) -> List<Tower> {
+  claim is_permutation(result, candidates)
+
+  candidates.sorted_by(tower => tower.place())
+}
+
+// Whether the choice has the score that a survey would give, with its sites added to the towers.
+pub spec fn Choice.is_scored_for(self, site: Site, grid: Grid, study: Study) -> Bool {
+  every layout: Site {
+    every map: Survey {
+      if layout.extends(site, @sites) and map.is_of(layout, grid) { study.is_score_of(map, @score) }
+    }
+  }
+}
+
+fn score_choices(
+  site: Site,
+  offered: [Tower],
+  ways: [List<Size>],
+  grid: Grid,
+  study: Study,
+) -> List<Choice> {
+  proved require every picks in ways { picks.size > 0 and are_picks(picks, offered.size) }
+  proved require study.fits(grid)
+
+  claim result.size == ways.size
+  claim every at, choice in result { choice.picks == ways[at] }
+  claim every choice in result { identical(choice.sites, picked(offered, choice.picks)) }
+  claim every choice in result { choice.is_scored_for(site, grid, study) }
+
+  points = study.cells.map(cell => grid.centre_of(cell))
+  on_target = Coverage(site, offered, points, study.target)
+  usable = Coverage(site, offered, points, F64.infinity())
+  choices = parallel.map(ways, picks => Choice {
+    picks,
+    sites: picks.map(at => offered[at]),
+    score: Score { on_target: on_target.count(picks), usable: usable.count(picks) },
+  })
+
+  prove every at, choice in choices { identical(choice.sites, picked(offered, ways[at])) }
+  prove every at, choice in choices {
+    choice.score.on_target == on_target.count_marked(ways[at])
+      and choice.score.usable == usable.count_marked(ways[at])
+  }
+
+  prove every at, choice in choices { choice.is_scored_for(site, grid, study) } by {
+    the_score_is_right(choice, ways[at], on_target, usable, site, offered, points, grid, study)
+  }
+
+  choices
 }
 
 // Returns every choice of `count` candidates to join the towers of `site`, with the best first.
 pub fn rank(site: Site, candidates: [Tower], count: Size, grid: Grid, study: Study) -> List<Choice>
     uses nothing {
   require 1 <= count <= candidates.size
+  proved require study.fits(grid)
 
-  offered = candidates.sorted_by(tower => tower.place())
-  points = study.cells.map(cell => grid.centre_of(cell))
-  on_target = Coverage(site, offered, points, study.target)
-  usable = Coverage(site, offered, points, F64.infinity())
-  var choices = parallel.map(combinations(offered.size, count), picks => Choice {
-    sites: picks.map(at => offered[at]),
-    score: Score { on_target: on_target.count(picks), usable: usable.count(picks) },
-  })
+  claim every choice in result {
+    choice.picks.size == count
+      and are_picks(choice.picks, candidates.size)
+      and identical(choice.sites, picked(in_order(candidates), choice.picks))
+  }
 
-  choices.sort_by(choice => choice.key())
+  claim every picks: List<Size> {
+    if picks.size == count and are_picks(picks, candidates.size) {
+      any choice in result { choice.picks == picks }
+    }
+  }
+
+  claim every choice in result { choice.is_scored_for(site, grid, study) }
+  claim every j, later in result {
+    every i in 0..j {
+      earlier = result[i]
+      (earlier.score.on_target, earlier.score.usable) >= (later.score.on_target, later.score.usable)
+    }
+  }
+
+  offered = in_order(candidates)
+  var choices =
+    score_choices(site, offered, combinations(offered.size, count).sorted(), grid, study)
+
+  // The sort is stable, so choices that tie stay in the order of their sites.
+  choices.sort_by(choice => (-choice.score.on_target, -choice.score.usable))
   choices
+}
+
+// Whichever `count` candidates are surveyed, they put no more on target than the first choice does.
+pub proof fn no_choice_beats_the_first(
+  site: Site,
+  candidates: [Tower],
+  grid: Grid,
+  study: Study,
+  picks: List<Size>,
+) {
+  require picks.size > 0,
+    are_picks(picks, candidates.size),
+    picks.size <= candidates.size,
+    study.fits(grid)
+
+  claim if rank(site, candidates, picks.size, grid, study) returns ranked
+      and Survey(site.joined_by(picked(in_order(candidates), picks)), grid) returns other
+      and Survey(site.joined_by(ranked[0].sites), grid) returns first
+      and study.score(other) returns other_score
+      and study.score(first) returns first_score {
+    other_score.on_target <= first_score.on_target
+  }
+
+  ranked = rank(site, candidates, picks.size, grid, study)
+  if ranked.find_where(choice => choice.picks == picks) is some(at) {
+    prove identical(ranked[at].sites, picked(in_order(candidates), picks))
+    prove ranked[at].score.on_target <= ranked[0].score.on_target
+    prove ranked[at].is_scored_for(site, grid, study) and ranked[0].is_scored_for(site, grid, study)
+    prove study.is_score_of(Survey(site.joined_by(ranked[at].sites), grid), ranked[at].score)
+    prove study.is_score_of(Survey(site.joined_by(ranked[0].sites), grid), ranked[0].score)
+  }
 }

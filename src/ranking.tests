@@ -1,6 +1,5 @@
 import ./fix { Crossing }
 import ./site { Terrain }
-import ./survey { Survey }
 
 const flat = Terrain { seed: 0, max_bias: 0.0, hill_size: 1000.0 }
 const small_grid = Grid { columns: 4, rows: 3, cell_size: 200.0 }
@@ -31,7 +30,12 @@ fn towers_at(spots: [(Step, Step)]) -> List<Tower> {
 }
 
 // Surveys each choice in full, with its masts in the order that they were offered.
-fn model_rank(site: Site, spots: [(Step, Step)], count: Int, study: Study) -> List<Choice> {
+fn model_rank(
+  site: Site,
+  spots: [(Step, Step)],
+  count: Int,
+  study: Study,
+) -> List<(List<Tower>, Score)> {
   var rows = List<(Int, Int, List<(Step, Step)>)>()
   for mask in 0..1 << spots.size {
     var chosen = List<(Step, Step)>()
@@ -45,9 +49,8 @@ fn model_rank(site: Site, spots: [(Step, Step)], count: Int, study: Study) -> Li
     rows.push((-score.on_target, -score.usable, chosen.sorted()))
   }
 
-  rows.sorted().map(((on_target, usable, chosen)) => Choice {
-    sites: towers_at(chosen),
-    score: Score { on_target: -on_target, usable: -usable },
+  rows.sorted().map(((on_target, usable, chosen)) => {
+    (towers_at(chosen), Score { on_target: -on_target, usable: -usable })
   })
 }
 
@@ -64,7 +67,8 @@ test "the ranking is what a survey of every choice gives" (
   whole = Study(small_grid, none, F64(target))
   study = Study { ..whole, cells: whole.cells.filter(cell => cell != left_out % 12) }
   for count in 1..=offers.size {
-    expect rank(site, towers_at(offers), count, small_grid, study)
+    ranked = rank(site, towers_at(offers), count, small_grid, study)
+    expect ranked.map(choice => (choice.sites, choice.score))
       == model_rank(site, offers, count, study)
   }
 }

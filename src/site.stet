@@ -74,7 +74,16 @@ pub data Site {
   terrain: Terrain,
 }
 
-pub fn Site.joined_by(self, masts: [Tower]) -> Site { Site { ..self, towers: @towers + masts } }
+// Whether this is `site`, with `masts` after its towers.
+pub spec fn Site.extends(self, site: Site, masts: [Tower]) -> Bool {
+  identical(@towers, site.towers + masts) and identical(Site { ..self, towers: site.towers }, site)
+}
+
+pub fn Site.joined_by(self, masts: [Tower]) -> Site {
+  claim result.extends(self, masts)
+
+  Site { ..self, towers: @towers + masts }
+}
 
 fn Site.reaches(self, tower: Tower, point: Vec2<F64>) -> Bool {
   tower.offset_to(point).is_within(micrometres(@range))
@@ -173,6 +182,25 @@ pub proof fn one_pair_is_enough(site: Site, point: Vec2<F64>, limit: F64) {
     tower => site.reaches(tower, point),
     (a, b) => site.pair_fixes(a, b, point, limit),
   )
+}
+
+pub proof fn a_pair_ignores_other_masts(
+  more: Site,
+  site: Site,
+  masts: [Tower],
+  point: Vec2<F64>,
+  limit: F64,
+) {
+  require more.extends(site, masts)
+
+  claim more.any_pair_fixes(more.towers, point, limit)
+    == site.any_pair_fixes(site.towers + masts, point, limit)
+
+  prove every a in more.towers {
+    every b in more.towers {
+      more.pair_fixes(a, b, point, limit) == site.pair_fixes(a, b, point, limit)
+    }
+  }
 }
 
 // `more` is `site` with one more tower, anywhere in its list.

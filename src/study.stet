@@ -8,8 +8,14 @@ import ./survey { Grid, Survey }
 // study can accept.
 pub data Study { cells: List<Size>, target: Length }
 
+pub spec fn Study.fits(self, grid: Grid) -> Bool {
+  every cell in @cells { cell < grid.columns * grid.rows }
+}
+
 // With no outline, the study area is the whole map.
 pub fn Study.new(grid: Grid, outline: Area?, target: Length) -> Study {
+  claim result.fits(grid)
+
   all: List<Size> = List.filled_by(grid.columns * grid.rows, cell => cell)
   some(area) = outline else return Study { cells: all, target }
   Study { cells: parallel.filter(all, cell => area.holds(Place.at(grid.centre_of(cell)))), target }
@@ -18,7 +24,15 @@ pub fn Study.new(grid: Grid, outline: Area?, target: Length) -> Study {
 // Both counts are of the study area's cells.
 pub data Score { on_target: Size, usable: Size }
 
+pub spec fn Study.is_score_of(self, map: Survey, score: Score) -> Bool {
+  score.on_target
+      == @cells.count(cell => map.cells.get(cell) is some(:usable(error)) and error <= @target)
+    and score.usable == @cells.count(cell => map.cells.get(cell) is some(:usable(_)))
+}
+
 pub fn Study.score(self, map: Survey) -> Score {
+  claim @is_score_of(map, result)
+
   Score {
     on_target: @cells.count(cell => map.cells[cell].is_within(@target)),
     usable: @cells.count(cell => not map.cells[cell].is_hatched()),

@@ -19,12 +19,21 @@ pub fn Grid.centre_of(self, cell: Int) -> Vec2<F64> {
 pub type Survey { pub readonly grid: Grid, pub readonly cells: List<Quality> }
   claim @cells.size == @grid.columns * @grid.rows
 
+pub spec fn Survey.is_of(self, site: Site, grid: Grid) -> Bool {
+  identical(@grid, grid) and every cell, quality in @cells {
+    site.quality_at(grid.centre_of(cell)) returns _
+      and identical(quality, site.quality_at(grid.centre_of(cell)))
+  }
+}
+
 // Judges each cell at its centre.
 pub fn Survey.new(site: Site, grid: Grid) -> Survey uses nothing {
   claim identical(result.grid, grid)
   claim every cell, quality in result.cells {
     identical(quality, site.quality_at(grid.centre_of(cell)))
   }
+
+  claim result.is_of(site, grid)
 
   cells =
     parallel.filled_by(grid.columns * grid.rows, cell => site.quality_at(grid.centre_of(cell)))

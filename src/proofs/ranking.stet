@@ -1,0 +1,130 @@
+// Why no choice is missed, and each has the score that a survey would give it.
+part of ranking
+
+proof fn last_pick_is_high_enough(picks: [Size], total: Int) {
+  claim if picks.size > 0 and are_picks(picks, total) {
+    picks.size <= picks[picks.size - 1] + 1 <= total
+  }
+
+  decreases picks.size
+
+  if picks.size > 1 { last_pick_is_high_enough(picks[..picks.size - 1], total) }
+}
+
+spec fn has_all_ways(ways: [List<Size>], total: Int, count: Int) -> Bool {
+  every picks: List<Size> {
+    if picks.size == count and are_picks(picks, total) { ways.has(picks) }
+  }
+}
+
+// A choice either takes the last candidate or skips it.
+proof fn both_halves_are_complete(
+  total: Size,
+  count: Size,
+  skipping: [List<Size>],
+  shorter: [List<Size>],
+  taking: [List<Size>],
+) {
+  require total > 0, count > 0
+  require has_all_ways(skipping, total - 1, count), has_all_ways(shorter, total - 1, count - 1)
+  require taking.size == shorter.size,
+    every at, picks in shorter { taking[at] == picks + [total - 1] }
+
+  claim every picks: List<Size> {
+    if picks.size == count and are_picks(picks, total) { skipping.has(picks) or taking.has(picks) }
+  } by {
+    front = picks[..count - 1]
+    prove are_picks(front, total - 1)
+    prove shorter.has(front)
+    prove picks == front + [picks[count - 1]]
+    prove if picks[count - 1] < total - 1 { are_picks(picks, total - 1) }
+  }
+}
+
+proof fn a_survey_has_the_count(
+  table_of_pairs: Coverage,
+  picks: [Size],
+  site: Site,
+  offered: [Tower],
+  points: [Vec2<F64>],
+  grid: Grid,
+  study: Study,
+  layout: Site,
+  map: Survey,
+  limit: F64,
+) {
+  require picks.size > 0, are_picks(picks, offered.size), study.fits(grid)
+  require points.size == study.cells.size,
+    every at, cell in study.cells { identical(points[at], grid.centre_of(cell)) }
+  require table_of_pairs.is_of(site, offered, points, limit)
+  require layout.extends(site, picked(offered, picks)), map.is_of(layout, grid)
+
+  claim table_of_pairs.count_marked(picks)
+    == study.cells.count(cell => map.cells.get(cell) is some(:usable(error)) and error <= limit)
+
+  masts = picked(offered, picks)
+  flags = study.cells.map(cell => map.cells.get(cell) is some(:usable(error)) and error <= limit)
+  prove every at, point in points {
+    flags[at] == site.any_pair_fixes(site.towers + masts, point, limit)
+  } by {
+    prove layout.quality_at(point) returns _
+    prove identical(map.cells[study.cells[at]], layout.quality_at(point))
+    prove flags[at] == layout.quality_at(point).is_within(limit)
+    one_pair_is_enough(layout, point, limit)
+    a_pair_ignores_other_masts(layout, site, masts, point, limit)
+  }
+
+  the_count_is_right(table_of_pairs, site, offered, points, limit, picks, flags)
+}
+
+proof fn the_score_is_right(
+  choice: Choice,
+  picks: [Size],
+  on_target: Coverage,
+  usable: Coverage,
+  site: Site,
+  offered: [Tower],
+  points: [Vec2<F64>],
+  grid: Grid,
+  study: Study,
+) {
+  require picks.size > 0, are_picks(picks, offered.size), study.fits(grid)
+  require points.size == study.cells.size,
+    every at, cell in study.cells { identical(points[at], grid.centre_of(cell)) }
+  require on_target.is_of(site, offered, points, study.target),
+    usable.is_of(site, offered, points, F64.infinity())
+  require identical(choice.sites, picked(offered, picks))
+  require choice.score.on_target == on_target.count_marked(picks),
+    choice.score.usable == usable.count_marked(picks)
+
+  claim choice.is_scored_for(site, grid, study)
+
+  prove every layout: Site {
+    every map: Survey {
+      if layout.extends(site, choice.sites) and map.is_of(layout, grid) {
+        study.is_score_of(map, choice.score)
+      }
+    }
+  } by {
+    a_survey_has_the_count(
+      on_target, picks, site, offered, points, grid, study, layout, map, study.target,
+    )
+    a_survey_has_the_count(
+      usable,
+      picks,
+      site,
+      offered,
+      points,
+      grid,
+      study,
+      layout,
+      map,
+      F64.infinity(),
+    )
+    count_same(
+      study.cells,
+      cell => map.cells.get(cell) is some(:usable(error)) and error <= F64.infinity(),
+      cell => map.cells.get(cell) is some(:usable(_)),
+    )
+  }
+}
