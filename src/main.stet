@@ -4,6 +4,7 @@ import io
 import ./options { Options }
 import ./picture
 import ./ppm
+import ./ranking
 import ./report
 import ./survey { Survey }
 
@@ -39,6 +40,28 @@ fn main() -> u8 {
       and identical(drawn, described)
       and identical(map_bands, legend_bands)
       and map_zoom == legend_zoom
+  }
+
+  // If sites were chosen, the map is of the first choice, and it's scored as the choices were.
+  claim before Survey.new(surveyed, surveyed_grid) {
+    ranking.rank never called
+      or (last ranking.rank(standing, _, _, ranked_grid, _) returned ranked
+        and ranked.size > 0
+        and surveyed.extends(standing, ranked[0].sites)
+        and identical(ranked_grid, surveyed_grid))
+  }
+
+  claim before report.describe_study(scored, _) {
+    last Survey.new returned made and identical(made, scored)
+  }
+
+  claim before report.describe_study(_, described) {
+    ranking.rank never called
+      or (last ranking.rank(_, _, _, _, ranked_for) returned _ and identical(ranked_for, described))
+  }
+
+  claim before report.describe_ranking(described) {
+    last ranking.rank returned ranked and identical(ranked, described)
   }
 
   given = cli.read<Options>("fixmap", reject_repeats: true) catch e { return cli.report(e) }

@@ -14,6 +14,7 @@ pub data Choice { picks: List<Size>, sites: List<Tower>, score: Score }
 
 // Returns every rising list of `count` numbers below `total`.
 fn combinations(total: Size, count: Size) -> List<List<Size>> {
+  claim if count <= total { result.size > 0 }
   claim every picks in result { picks.size == count and are_picks(picks, total) }
   claim every picks: List<Size> {
     if picks.size == count and are_picks(picks, total) { result.has(picks) }
@@ -89,6 +90,7 @@ pub fn rank(site: Site, candidates: [Tower], count: Size, grid: Grid, study: Stu
   require 1 <= count <= candidates.size
   proved require study.fits(grid)
 
+  claim result.size > 0
   claim every choice in result {
     choice.picks.size == count
       and are_picks(choice.picks, candidates.size)
