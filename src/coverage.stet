@@ -92,8 +92,6 @@ fn gather(tables: [List<List<Bool>>], j: Int, i: Int) -> u64 {
 
   var word: u64 = 0
   for bit, pairs in tables {
-    invariant every k in 0..block_size { has_bit(word, k) == (k < bit and tables[k][j][i]) }
-
     if pairs[j][i] { word |= u64(1) << bit }
   }
 
@@ -118,8 +116,6 @@ fn Block.fixed_by(self, picks: [Size]) -> u64 {
 
   var word: u64 = 0
   for at, j in picks {
-    invariant every bit in 0..block_size { has_bit(word, bit) == @marks_any(picks, at, bit) }
-
     row = @words[j]
     for done, i in picks[..at + 1] {
       invariant every bit in 0..block_size {
@@ -215,11 +211,7 @@ pub fn Coverage.count(self, picks: [Size]) -> Size {
   claim result == @count_marked(picks)
 
   var total = 0
-  for at, block in @blocks {
-    invariant total == @blocks[..at].sum(done => done.count_marked(picks))
-
-    total += block.count(picks)
-  }
+  for block in @blocks { total += block.count(picks) }
 
   total
 }

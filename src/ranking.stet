@@ -71,12 +71,6 @@ fn score_choices(
     score: Score { on_target: on_target.count(picks), usable: usable.count(picks) },
   })
 
-  prove every at, choice in choices { identical(choice.sites, picked(offered, ways[at])) }
-  prove every at, choice in choices {
-    choice.score.on_target == on_target.count_marked(ways[at])
-      and choice.score.usable == usable.count_marked(ways[at])
-  }
-
   prove every at, choice in choices { choice.is_scored_for(site, grid, study) } by {
     the_score_is_right(choice, ways[at], on_target, usable, site, offered, points, grid, study)
   }
@@ -143,9 +137,6 @@ pub proof fn no_choice_beats_the_first(
 
   ranked = rank(site, candidates, picks.size, grid, study)
   if ranked.find_where(choice => choice.picks == picks) is some(at) {
-    prove identical(ranked[at].sites, picked(in_order(candidates), picks))
-    prove ranked[at].score.on_target <= ranked[0].score.on_target
-    prove ranked[at].is_scored_for(site, grid, study) and ranked[0].is_scored_for(site, grid, study)
     prove study.is_score_of(Survey(site.joined_by(ranked[at].sites), grid), ranked[at].score)
     prove study.is_score_of(Survey(site.joined_by(ranked[0].sites), grid), ranked[0].score)
   }

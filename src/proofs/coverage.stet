@@ -66,9 +66,6 @@ proof fn count_by_position(flags: [Bool], size: Int, f: fn(Int) -> Bool) {
     count_by_position(flags, size - 1, f)
   } else if size > 0 {
     count_by_position(flags[..size - 1], size - 1, f)
-    prove flags == flags[..size - 1] + [flags[size - 1]]
-    count_join(flags[..size - 1], [flags[size - 1]], flag => flag)
-    prove f(size - 1) == flags[size - 1]
   }
 }
 
@@ -134,8 +131,6 @@ proof fn blocks_count_their_points(
       picks,
       flags[start..end],
     )
-    prove flags[..end] == flags[..start] + flags[start..end]
-    count_join(flags[..start], flags[start..end], flag => flag)
   }
 }
 

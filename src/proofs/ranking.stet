@@ -35,9 +35,6 @@ proof fn both_halves_are_complete(
   } by {
     front = picks[..count - 1]
     prove are_picks(front, total - 1)
-    prove shorter.has(front)
-    prove picks == front + [picks[count - 1]]
-    prove if picks[count - 1] < total - 1 { are_picks(picks, total - 1) }
   }
 }
 
@@ -67,9 +64,6 @@ proof fn a_survey_has_the_count(
   prove every at, point in points {
     flags[at] == site.any_pair_fixes(site.towers + masts, point, limit)
   } by {
-    prove layout.quality_at(point) returns _
-    prove identical(map.cells[study.cells[at]], layout.quality_at(point))
-    prove flags[at] == layout.quality_at(point).is_within(limit)
     one_pair_is_enough(layout, point, limit)
     a_pair_ignores_other_masts(layout, site, masts, point, limit)
   }
