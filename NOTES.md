@@ -18,8 +18,8 @@ None.
 10. No other choice of N candidates puts more of the study area on target than the one that's ranked
     first.
 11. The saved map, legend and summary are byte for byte those that I get by giving the chosen sites
-    with `-t`. Each rank's counts are those that its sites get by `-t`, with the same target and area.
-12. Without `--target`, nothing about a study area is worked out or printed.
+    with `-t`. Each rank's counts are those that its sites get by `-t`, with the same target and
+    area.
 
 ## Other rules
 - How far a cell's centre is east and north of a tower is taken to the nearest micrometre, as is

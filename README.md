@@ -10,8 +10,8 @@ saves a PPM picture, and prints a legend and a summary.
 Each `-t X,Y` is a tower, in metres east and north of the map's south-west corner. All towers share
 one range and one bearing error. Cells are 25 m wide unless you give `--cell-size`. `--help` lists
 the other options, such as the safe angle (`--min-angle`, 30 degrees) and the strength of the hills
-(`--max-bias`, 3 degrees). Only `-t` (or `--tower`) can be repeated. Any other option that's given
-twice is refused, even with the same value.
+(`--max-bias`, 3 degrees). Only `-t` (or `--tower`) and `--candidate` can be repeated. Any other
+option that's given twice is refused, even with the same value.
 
 North is up. Cells run from pale yellow to dark red as the error grows, in eight bands of
 `--band-width` and a last colour for anything above them. Grey hatching means that fewer than two
@@ -21,14 +21,55 @@ towers reach a cell, and blue that no two bearings cross at a safe angle. Dots a
 It exits with 2 for a wrong or repeated option, with 1 if the map or the legend can't be written,
 and with 102 if the map doesn't fit in memory.
 
+## Scoring a layout
+`--target METRES` is the largest error that your study can accept. It adds three lines to the
+summary, which count the study area's cells, those that aren't hatched, and those of them whose
+error is at most the target.
+
+The study area is the whole map, unless you also outline it with `--area "X,Y X,Y X,Y ..."`. The
+outline needs three or more corners, closes itself, and may be concave or leave the map. A cell
+belongs if its centre is inside or exactly on it, by the even-odd rule if it crosses itself. An area
+that holds no cell is refused. The picture, legend and summary still cover the whole map.
+
+## Choosing sites
+Give up to 20 sites where a mast could stand, each by `--candidate X,Y`, and `--choose N` picks the
+N that put most of the study area on target. It needs `--target`. Any `-t` towers always stay, and a
+candidate can't share a spot with one of them or with another candidate.
+
+    tmp/main -t 900,1700 -t 2000,700 --range 2400 --bearing-error 2 --grid 200x150 --seed 7 \
+      --target 75 --area "200,200 1300,200 3900,2100 3900,2900 2900,2900 200,1100" \
+      --candidate 2500,2900 --candidate 1800,1100 --candidate 2600,500 \
+      --candidate 300,2000 --candidate 1000,1100 --candidate 3400,900 --choose 2 -o map.ppm
+
+The map, legend and summary are those of the best choice. They're followed by its score, and by the
+best five choices, in case a landowner refuses:
+
+    Study area    8,144 of 30,000 cells
+    Usable in it  7,912 of 8,144 (97.2%)
+    On target     5,262 of 8,144 (64.6%) within 75 m
+
+    Rank  On target  Usable  Sites
+       1      5,262   7,912  1800,1100 2500,2900
+       2      4,638   7,688  1000,1100 3400,900
+       3      4,563   7,883  1800,1100 3400,900
+       4      4,506   7,688  1000,1100 2500,2900
+       5      4,331   6,906  1000,1100 2600,500
+
+A tie goes to the choice with more usable cells in the study area, and then to the one whose sites
+come first, by X and then Y. The ranking is for one seed's hills, so close ranks may swap with
+another seed.
+
+Every choice is tried. Choosing 10 of 20 on a 200x150 grid takes a few seconds on four cores, and
+the time grows with the study area's cells.
+
 ## The model
 Each tower in range takes a bearing on the cell's centre. The hills turn that bearing by a smooth
 noise field, read halfway along the signal's path. The hills come from `--seed` and aren't your real
 ones, so try a layout with several seeds.
 
 For two towers at distances `a` and `b`, whose bearings have a standard deviation of `s` radians and
-cross at the angle `c`, fixes scatter by `s * sqrt(a² + b²) / sin(c)`. The bias also shifts the point
-where the bearings meet. The expected error is `sqrt(scatter² + shift²)`, and a cell shows the
+cross at the angle `c`, fixes scatter by `s * sqrt(a² + b²) / sin(c)`. The bias also shifts the
+point where the bearings meet. The expected error is `sqrt(scatter² + shift²)`, and a cell shows the
 smallest of those among its safe pairs.
 
 That formula holds while the crossing angle is many times the bearing error. With an error of 5
@@ -44,9 +85,9 @@ The proofs are about runs that finish. They don't rule out a crash, or running o
 - An error gets the shade of the band that holds it. A larger error never gets a lighter shade, and
   every error above the top band gets the last colour.
 - Every pixel shows its own cell: its shade, or the hatching for its own reason. The exception is a
-  tower's mark, which is exactly the pixels within 7 of a tower, apart from each cell's top left one.
-  The shades, the two hatchings and the marks share no colour. That they look different, and the
-  hatchings' stripes, are only tested.
+  tower's mark, which is exactly the pixels within 7 of a tower, apart from each cell's top left
+  one. The shades, the two hatchings and the marks share no colour. That they look different, and
+  the hatchings' stripes, are only tested.
 - The PPM's header reads back as the picture's width and height, and is followed by exactly three
   bytes for each pixel, which are its colour. Saving those bytes is only tested.
 - The legend counts every cell once, under the colour that it has on the map, and is made from the
@@ -54,6 +95,14 @@ The proofs are about runs that finish. They don't rule out a crash, or running o
   only tested.
 - The summary's count of usable cells, and their best, median and worst errors, are right. Printing
   them is only tested.
+- A layout's score counts exactly the study area's cells that aren't hatched, and those whose error
+  is at most the target. Finding which cells are in the area, and printing the score, are only
+  tested.
+- Every choice of N candidates is ranked, with the counts that a survey gives when its sites are
+  listed after the towers. Choices are in order of cells on target and then of usable cells, so none
+  puts more on target than the first. The map is of the towers and that first choice. Passing the
+  options to the search, breaking ties by site, listing no choice twice and printing the ranks are
+  only tested.
 - A refused command, which exits with 2, touches no file. Which commands are refused is only tested.
 
 ## What's checked as it runs
@@ -70,6 +119,11 @@ saved. That no option can cause one is only tested, at the ends of every range.
   exact arithmetic would judge them, with decimal lengths too.
 - The expected error agrees with a simulation of thousands of plotted fixes, for a bearing error of
   1 degree and crossings of 35 degrees or more.
+- On small generated layouts, choosing gives the same file, legend and summary as the chosen sites
+  do by `-t`, and each printed rank has the counts that its sites get by `-t`. The whole ranking
+  agrees with one made by surveying every choice.
+- An outline holds the cells that a plain model says, either way round.
+- Choosing 10 of 20 on a 200x150 grid takes under a minute.
 - With a tower on the map, the legend describes a tower's dot exactly when the picture has one.
 - Options are read and refused as described, including a repeat of each one in any spelling, and a
   failed run never leaves half a map.

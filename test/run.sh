@@ -38,7 +38,9 @@ check_size 2 1 1000
 
 # The most choices there can be, with every mast in reach of every cell, take under a minute. The
 # map and the report are those of the best choice's sites, given as towers.
-candidates=$(for i in $(seq 20); do echo --candidate $((i * 1777 % 5000)),$((i * i * 613 % 3750)); done)
+candidates=$(
+  for i in $(seq 20); do echo --candidate $((i * 1777 % 5000)),$((i * i * 613 % 3750)); done
+)
 valley='-t 2500,1900 --range 9000 --bearing-error 2 --grid 200x150 --seed 7'
 started=$(date +%s)
 "$PROGRAM" $valley --target 40 $candidates --choose 10 -o chosen.ppm > chosen.txt
