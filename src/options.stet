@@ -3,7 +3,7 @@ import cli
 import ./area { Area }
 import ./palette { Bands }
 import ./picture { Zoom }
-import ./ranking { Choice }
+import ./ranking { Choice, are_apart }
 import ./site { Coordinate, Degrees, Length, Site, Terrain, Tower }
 import ./study { Study }
 import ./survey { Grid, Side }
@@ -32,7 +32,8 @@ pub data Options {
     choose is none or target is not none, "--choose needs --target",
     candidates.is_empty() or choose is not none, "--candidate needs --choose",
     (choose else 0) <= candidates.size, "--choose is more than the number of --candidate sites",
-    are_apart(candidates), "--candidate is on the same spot as another",
+    are_apart(candidates.map(position => position.tower)),
+    "--candidate is on the same spot as another",
     not any_shares_spot(candidates, towers), "--candidate is on the same spot as a tower"
 
 const max_candidates = 20
@@ -41,10 +42,6 @@ pub type Candidates = List<Position>
   where it.size <= max_candidates, "can be given at most 20 times"
 
 pub type ChoiceSize = Int where 1 <= it <= max_candidates
-
-fn are_apart(sites: [Position]) -> Bool {
-  Set.of(sites.map(site => site.tower.place())).size == sites.size
-}
 
 fn any_shares_spot(sites: [Position], others: [Position]) -> Bool {
   sites.any(site => others.any(other => other.tower.place() == site.tower.place()))

@@ -32,6 +32,10 @@ fn combinations(total: Size, count: Size) -> List<List<Size>> {
   skipping + taking
 }
 
+pub fn are_apart(candidates: [Tower]) -> Bool {
+  Set.of(candidates.map(tower => tower.place())).size == candidates.size
+}
+
 fn in_order(candidates: [Tower]) -> List<Tower> {
   claim is_permutation(result, candidates)
 
@@ -82,6 +86,7 @@ fn score_choices(
 pub fn rank(site: Site, candidates: [Tower], count: Size, grid: Grid, study: Study) -> List<Choice>
     uses nothing {
   require 1 <= count <= candidates.size
+  require are_apart(candidates)  // Otherwise, the order of picks wouldn't be that of their sites.
   proved require study.fits(grid)
 
   claim result.size > 0
@@ -125,6 +130,7 @@ pub proof fn no_choice_beats_the_first(
   require picks.size > 0,
     are_picks(picks, candidates.size),
     picks.size <= candidates.size,
+    are_apart(candidates),
     study.fits(grid)
 
   claim if rank(site, candidates, picks.size, grid, study) returns ranked

@@ -56,12 +56,13 @@ fn model_rank(
 
 test "the ranking is what a survey of every choice gives" (
   masts: Masts,
-  offers: Offers,
+  drawn: Offers,
   threshold: Crossing,
   seed: u64?,
   target: Metres,
   left_out: Metres,
 ) {
+  offers = Set.of(drawn).keys()  // The command refuses two candidates on one spot.
   terrain = seed.map(n => Terrain { seed: n, max_bias: 3.0, hill_size: 500.0 }) else flat
   site = Site { towers: towers_at(masts), range: 600.0, bearing_error: 2.0, threshold, terrain }
   whole = Study(small_grid, none, F64(target))
