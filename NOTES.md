@@ -1,7 +1,12 @@
 # Notes
 
 ## Open questions
-None.
+- **May the study area's line hide a whole cell?** It was asked for at about two pixels wide whatever
+  the zoom, but at a small zoom that covers whole cells, against rules 3 and 6. The rules win for
+  now: a cell that would be hidden keeps its top left pixel. So the line has pinholes at zoom 2, and
+  **isn't drawn at all at zoom 1**, where a cell is one pixel.
+- **If not, should the legend say so at zoom 1,** as it does for towers? For now it has "A teal line
+  is the edge of the study area." at every zoom, as asked.
 
 ## Rules that must always hold
 1. A cell is hatched exactly when fewer than two towers reach it, or its best crossing angle, in
@@ -20,6 +25,7 @@ None.
 11. The saved map, legend and summary are byte for byte those that I get by giving the chosen sites
     with `-t`. Each rank's counts are those that its sites get by `-t`, with the same target and
     area.
+12. `--show-area` changes no pixel that's off the line, and no count, error or rank.
 
 ## Other rules
 - How far a cell's centre is east and north of a tower is taken to the nearest micrometre, as is
@@ -52,6 +58,11 @@ None.
   whitespace separates two corners, so there can be none after a comma.
 - An outline may repeat a corner, or enclose nothing. The cells on it still belong, even on an edge
   that's drawn twice.
+- A pixel is on the study area's line if its centre is at most one pixel from an edge. That's judged
+  exactly, from the corners in micrometres and the cell size as a decimal. So an edge that runs
+  along pixels' centres is three pixels wide, and one that's just off the map can still show.
+- A cell's top left pixel isn't teal if the line and the towers' marks cover all its other pixels.
+  Every other pixel on the line is teal, unless it's part of a mark.
 - Sites are compared to the nearest micrometre, as they're printed. That decides their order, and
   whether a candidate is on the same spot as another or as a tower. A chosen mast still stands
   exactly where it was given.
