@@ -1,7 +1,7 @@
 // The outline of a study area. Its corners are whole micrometres, so what it holds is exact.
 import ./site { Place }
 
-data Edge { start: Place, end: Place }
+pub data Edge { start: Place, end: Place }
 
 // This is positive if `place` is to the left of the edge, and 0 if it's in line with it.
 fn Edge.side_of(self, place: Place) -> i128 {
@@ -21,7 +21,7 @@ fn Edge.passes_east_of(self, place: Place) -> Bool {
   @end.y <= place.y < @start.y and @side_of(place) < 0
 }
 
-pub type Area { edges: List<Edge> }
+pub type Area { pub readonly edges: List<Edge> }
 
 // The last corner is joined to the first.
 pub fn Area.new(corners: [Place]) -> Area {
