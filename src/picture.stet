@@ -51,11 +51,14 @@ fn paint(quality: Quality, bands: Bands, x: Size, y: Size) -> Colour {
 const tower_dot = Colour { red: 255, green: 255, blue: 255 }
 const tower_ring = Colour { red: 0, green: 0, blue: 0 }
 
-// Whatever a pixel shows, it can't be taken for a tower, or for another kind of cell.
+const teal = Colour { red: 0, green: 168, blue: 160 }
+
+// Whatever a pixel shows, it can't be taken for a tower, the study area's line or another kind of
+// cell.
 pub proof fn a_colour_has_one_meaning(colour: Colour, a: Quality, b: Quality, bands: Bands) {
   require shows(colour, a, bands)
 
-  claim colour != tower_dot and colour != tower_ring
+  claim colour != tower_dot and colour != tower_ring and colour != teal
   claim shades.has(colour) == not a.is_hatched()
   claim shows(colour, b, bands) == match a {
     :out_of_reach => b is :out_of_reach
@@ -101,13 +104,62 @@ spec fn has_tower_within(
   }
 }
 
-pub fn draw(map: Survey, towers: [Tower], bands: Bands, zoom: Zoom) -> Image uses nothing {
+// Whether every other pixel in the cell whose top left one is given is on the line or in a mark.
+spec fn is_last_of_cell(
+  line: [Bool],
+  towers: [Tower],
+  grid: Grid,
+  zoom: Zoom,
+  left: Size,
+  top: Size,
+) -> Bool {
+  every y in top..top + zoom {
+    every x in left..left + zoom {
+      (x == left and y == top)
+        or line.get(y * (grid.columns * zoom) + x) == true
+        or has_tower_within(7.0, towers, grid, zoom, x, y)
+    }
+  }
+}
+
+// Whether the line and the marks cover all the rest of the cell whose top left pixel is given.
+fn covers_rest_of_cell(
+  line: [Bool],
+  places: [Vec2<F64>],
+  width: Size,
+  zoom: Zoom,
+  left: Size,
+  top: Size,
+) -> Bool {
+  for y in top..top + zoom {
+    for x in left..left + zoom {
+      if x == left and y == top { continue }
+      if not line[y * width + x] and tower_colour_at(places, x, y) is none { return false }
+    }
+  }
+
+  true
+}
+
+// `line` says for each pixel whether it's on the study area's line.
+pub fn draw(map: Survey, towers: [Tower], bands: Bands, zoom: Zoom, line: [Bool]? = none) -> Image
+    uses nothing {
+  require if line is some(is_on) {
+    is_on.size == map.grid.columns * zoom * (map.grid.rows * zoom)
+  }
+
   claim result.width == map.grid.columns * zoom and result.height == map.grid.rows * zoom
   claim every at, pixel in result.pixels {
     (x, y) = (at % result.width, at / result.width)
     is_corner = x % zoom == 0 and y % zoom == 0
     if is_corner or not has_tower_within(7.0, towers, map.grid, zoom, x, y) {
-      shows(pixel, map.cells[y / zoom * map.grid.columns + x / zoom], bands)
+      if line is some(is_on)
+          and is_on[at]
+          and not (is_corner and is_last_of_cell(is_on, towers, map.grid, zoom, x, y)) {
+        pixel == teal
+      } else {
+        shows(pixel, map.cells[y / zoom * map.grid.columns + x / zoom], bands)
+      }
     } else if has_tower_within(4.0, towers, map.grid, zoom, x, y) {
       pixel == tower_dot
     } else {
@@ -121,6 +173,14 @@ pub fn draw(map: Survey, towers: [Tower], bands: Bands, zoom: Zoom) -> Image use
     (x, y) = (at % width, at / width)
     if not is_cell_corner(x, y, zoom) and tower_colour_at(places, x, y) is some(mark) {
       return mark
+    }
+
+    // Like a mark, the line never hides a whole cell, but it only leaves a pixel where it has to.
+    if line is some(is_on)
+        and is_on[at]
+        and not (is_cell_corner(x, y, zoom)
+          and covers_rest_of_cell(is_on, places, width, zoom, x, y)) {
+      return teal
     }
 
     paint(map.cells[y / zoom * map.grid.columns + x / zoom], bands, x, y)

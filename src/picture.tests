@@ -103,3 +103,59 @@ test "a tower's mark never hides a whole cell" {
       .has_any(colours_in(plain, zoom, cell % 10, cell / 10))
   }
 }
+
+test "the line is plainly apart from every shade, hatching and mark" {
+  hatch = each(out_of_reach_hatch, unsafe_crossing_hatch)
+  for colour in shades[..] + [hatch.line, hatch.ground, tower_dot, tower_ring] {
+    expect gap(colour, teal) >= 120
+  }
+}
+
+// Draws two cells, 300 m wide, from rows in which `#` is on the line. It returns rows in which `#`
+// is teal, and `o` is in a mark.
+fn with_line(towers: [Tower], zoom: Zoom, rows: Str) -> Text {
+  line = rows.replace(" ", "").bytes.map(sign => sign == '#')
+  map = Survey(valley, Grid { columns: 2, rows: 1, cell_size: 300.0 })
+  signs = draw(map, towers, bands, zoom, line).pixels.map(pixel => {
+    if pixel == teal { "#" } else if pixel == tower_dot or pixel == tower_ring { "o" } else { "." }
+  })
+
+  signs.chunks(2 * zoom).map(row => row.join("")).join(" ")
+}
+
+test "the line leaves a cell's top left pixel only if it would hide the whole cell" {
+  expect with_line([], 1, "##") == ".."
+  expect with_line([], 2, "#### ###.") == ".### ###."
+  expect with_line([], 3, "###### #.#### ######") == "###.## #.#### ######"
+}
+
+test "the line goes under a mark, and the two together never hide a whole cell" {
+  tower = Tower { x: -200.0, y: 150.0 }
+  expect with_line([tower], 4, "######## ........ ........ ######..")
+    == ".ooo#### oooo.... oooo.... oooo##.."
+}
+
+// A longer list of gaps leaves less of the line.
+type Gaps = List<u8> where it.size <= 60
+type SmallZoom = Int where 1 <= it <= 4
+
+test "whatever the line covers, every cell still shows, and nothing else changes" (
+  gaps: Gaps,
+  places: List<(Metres, Metres)>,
+  zoom: SmallZoom,
+) {
+  map = Survey(valley, Grid { columns: 5, rows: 3, cell_size: 100.0 })
+  towers = places.map(((x, y)) => Tower { x: F64(12 * x), y: F64(12 * y) })
+  line = List.filled_by(15 * zoom * zoom, at => not gaps.has(u8(at)))
+  (plain, marked) = (draw(map, [], bands, zoom), draw(map, towers, bands, zoom))
+  lined = draw(map, towers, bands, zoom, line)
+  for at, pixel in lined.pixels {
+    is_mark = marked.pixels[at] != plain.pixels[at]
+    expect pixel == marked.pixels[at] or (pixel == teal and line[at] and not is_mark)
+  }
+
+  for cell in 0..15 {
+    expect colours_in(lined, zoom, cell % 5, cell / 5)
+      .has_any(colours_in(plain, zoom, cell % 5, cell / 5))
+  }
+}
