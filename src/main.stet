@@ -12,7 +12,7 @@ fn main() -> u8 {
   // So that a run can be repeated, nothing here may draw on anything but the command line.
   claim never uses Clock except [io.save_with]
   claim never uses Random except [io.save_with]
-  claim never uses Env except [cli.read]
+  claim never uses Env except [cli.read, Env.args]
   claim never uses files except [io.save_with]
 
   // A refused command leaves every file as it was.
@@ -20,13 +20,13 @@ fn main() -> u8 {
   claim before io.save_with { cli.read returned _ }
 
   // The towers that are marked, and the layout that's described, are the ones that were surveyed.
-  claim before picture.draw(drawn, marked, _, _) {
+  claim before picture.draw(drawn, marked, _, _, _) {
     last Survey.new(surveyed, _) returned made
       and identical(made, drawn)
       and identical(surveyed.towers, marked)
   }
 
-  claim before report.describe(_, described, _, _) {
+  claim before report.describe(_, described, _, _, _) {
     last Survey.new(surveyed, _) returned _ and identical(surveyed, described)
   }
 
@@ -34,12 +34,13 @@ fn main() -> u8 {
     last picture.draw returned drawn and identical(drawn, encoded)
   }
 
-  // The legend describes the cells, the bands and the zoom that were drawn.
-  claim before report.describe(described, _, legend_bands, legend_zoom) {
-    last picture.draw(drawn, _, map_bands, map_zoom) returned _
+  // The legend describes the cells, the bands, the zoom and the line that were drawn.
+  claim before report.describe(described, _, legend_bands, legend_zoom, shows_area) {
+    last picture.draw(drawn, _, map_bands, map_zoom, map_line) returned _
       and identical(drawn, described)
       and identical(map_bands, legend_bands)
       and map_zoom == legend_zoom
+      and shows_area == (map_line is not none)
   }
 
   // If sites were chosen, the map is of the first choice, and it's scored as the choices were.
@@ -64,6 +65,10 @@ fn main() -> u8 {
     last ranking.rank returned ranked and identical(ranked, described)
   }
 
+  if options.repeats_show_area(Env.args()) {
+    return cli.report(cli.invalid("fixmap", "--show-area was given twice"))
+  }
+
   given = cli.read<Options>("fixmap", reject_repeats: true) catch e { return cli.report(e) }
   study = given.study()
   if study is some(wanted) and wanted.cells.is_empty() {
@@ -79,14 +84,15 @@ fn main() -> u8 {
 
   bands = given.bands()
   map = Survey(site, given.map_grid())
-  image = picture.draw(map, site.towers, bands, given.zoom)
+  line = given.area_line()
+  image = picture.draw(map, site.towers, bands, given.zoom, line)
 
   // Unlike io.save, this refuses /dev/stdout, where the legend would run on from the pixels.
   io.save_with(given.out.path(), fill: add => add(ppm.encode(image))) catch e {
     return io.report(1, "fixmap: {e}")
   }
 
-  var printed = report.describe(map, site, bands, given.zoom)
+  var printed = report.describe(map, site, bands, given.zoom, line is not none)
   if study is some(wanted) { printed.add("\n{report.describe_study(map, wanted)}") }
   if not choices.is_empty() { printed.add("\n{report.describe_ranking(choices)}") }
   io.write_stdout(printed) catch e {

@@ -123,13 +123,19 @@ test "a second seed, file or bearing error is refused, and no map is saved" with
 test "a repeat is refused before --help, and isn't read after it" with scenarios {
   with_tool(() => {
     expect run_command("--seed 7 --seed 8 --help") == refusal_of_repeated("--seed")
+    expect run_command("--show-area --show-area --help") == refusal_of_repeated("--show-area")
     helped = run_command("--help -h {layout} --seed 7 --seed 8 -o old.ppm")
     expect helped.exit_code == 0 and helped.stdout.starts_with("usage: fixmap")
+    for help in ["-h", "--help"] {
+      expect run_command("--show-area {help} --show-area") == helped
+    }
+
     expect scenarios.read_file("old.ppm") == "an earlier map"
   })
 }
 
-// `long` is an option's name in --help, and `first` and `second` are valid values for it.
+// `long` is an option's name in --help, and `first` and `second` are valid values for it. A flag
+// has none.
 table Option    | long: Str         | first: Str        | second: Str | short: Str = "" {
   tower         | "--tower"         | "0,0"             | "40,0"      | "-t"
   range         | "--range"         | "500"             | "20"
@@ -144,6 +150,7 @@ table Option    | long: Str         | first: Str        | second: Str | short: S
   zoom          | "--zoom"          | "4"               | "1"
   target        | "--target"        | "75"              | "5"
   area          | "--area"          | "'0,0 99,0 0,99'" | "'0,0 50,0 0,50'"
+  show_area     | "--show-area"     | ""                | ""
   candidate     | "--candidate"     | "0,40"            | "40,40"
   choose        | "--choose"        | "1"               | "2"
   out           | "--out"           | "old.ppm"         | "new.ppm"   | "-o"
@@ -160,6 +167,7 @@ data Mention { option: Option, is_short: Bool, is_joined: Bool, has_second_value
 type Mentions = List<Mention> where it.size <= 8
 
 fn Mention.words(self) -> Text {
+  if @option.first == "" { return @option.long }
   (name, joint) = if @is_short and @option.short != "" {
     (@option.short, "")
   } else {
@@ -186,7 +194,9 @@ fn check_repeats(mentions: [Mention]) {
   is_choosing = times[:candidate] > 0 or times[:choose] > 0
   if is_choosing { words.push("--candidate 10,70 --candidate 70,10") }
   if is_choosing and times[:choose] == 0 { words.push("--choose 1") }
-  if (is_choosing or times[:area] > 0) and times[:target] == 0 { words.push("--target 75") }
+  has_area = times[:area] > 0 or times[:show_area] > 0
+  if has_area and times[:area] == 0 { words.push("--area {Option.area.first}") }
+  if (is_choosing or has_area) and times[:target] == 0 { words.push("--target 75") }
 
   ran = run_command(words.join(" "))
   repeated = Option.all.filter(option => option is not :tower | :candidate and times[option] > 1)
@@ -885,5 +895,214 @@ test "a choice gives the same map and counts as its sites do by -t" (
       expect top.starts_with("{plain.stdout}\nStudy area")
       expect read_file_bytes("map.ppm") == saved
     }
+  })
+}
+
+const teal_line = "A teal line is the edge of the study area."
+
+// Returns the saved map's pixels, each as six hex digits.
+fn saved_pixels(width: Int, height: Int) -> List<Text> {
+  saved = read_file_bytes("map.ppm") else panic("no map was saved")
+  pixels = saved.strip_prefix("P6\n{width} {height}\n255\n") else panic("the header is wrong")
+  pixels.chunks(3).map(rgb => codec.hex(rgb))
+}
+
+const flat_valley = "--range 3600 --bearing-error 2 --grid 5x3 --cell-size 500 --max-bias 0"
+const southern_masts = "-t -1100,-300 -t 1400,-1200 --target 125"
+
+fn southern_report(study_lines: Str) -> Text {
+  """
+    Colour       Expected error                    Cells  Share
+    #fffacd      up to 25 m                            0   0.0%
+    #fee696      up to 50 m                            0   0.0%
+    #fdc869      up to 75 m                            0   0.0%
+    #faa24b      up to 100 m                           4  26.7%
+    #f0783a      up to 125 m                           2  13.3%
+    #dc4c32      up to 150 m                           4  26.7%
+    #b82a30      up to 175 m                           2  13.3%
+    #88142e      up to 200 m                           2  13.3%
+    #480828      over 200 m                            0   0.0%
+    #3c6096 \\\\\\  best crossing below 30.0 degrees      0   0.0%
+    #aaaaaa ///  fewer than two towers reach           1   6.7%
+    A white dot in a black ring is a tower.
+    A teal line is the edge of the study area.
+
+    Map           5 x 3 cells of 500 m
+    Towers        2, with a range of 3600 m
+    Usable        14 of 15 (93.3%)
+    Best error    85.7 m at 250,250
+    Median error  129.7 m
+    Worst error   189.7 m at 2250,750
+
+    {study_lines}
+
+    """
+}
+
+test "--show-area draws the outline in teal, and the legend says so" with scenarios {
+  with_tool(() => {
+    area = "--area '250,250 1750,250 1750,750 250,750'"
+    study_lines = """
+      Study area    8 of 15 cells
+      Usable in it  8 of 8 (100.0%)
+      On target     6 of 8 (75.0%) within 125 m
+      """
+
+    expect run_command("{southern_masts} {flat_valley} {area} --show-area -o map.ppm")
+      == CommandResult { stdout: southern_report(study_lines) }
+    for at, pixel in saved_pixels(20, 12) {
+      (column, row) = (at % 20, at / 20)
+      is_within_line = 3 <= column <= 12 and 7 <= row <= 8
+      expect (pixel == "00a8a0") == (1 <= column <= 14 and 5 <= row <= 10 and not is_within_line)
+    }
+  })
+}
+
+test "an outline that's all off the map changes only the legend" with scenarios {
+  with_tool(() => {
+    command = "{southern_masts} {flat_valley} --area '-900,-900 9000,-900 -900,9000'"
+    study_lines = """
+      Study area    15 of 15 cells
+      Usable in it  14 of 15 (93.3%)
+      On target     6 of 15 (40.0%) within 125 m
+      """
+
+    expect run_command("{command} --show-area -o map.ppm")
+      == CommandResult { stdout: southern_report(study_lines) }
+    expect run_command("{command} -o plain.ppm").exit_code == 0
+    expect read_file_bytes("map.ppm") == read_file_bytes("plain.ppm")
+  })
+}
+
+const cut_off_report = """
+  Colour       Expected error                    Cells  Share
+  #fffacd      up to 25 m                            0   0.0%
+  #fee696      up to 50 m                            0   0.0%
+  #fdc869      up to 75 m                            5  33.3%
+  #faa24b      up to 100 m                           6  40.0%
+  #f0783a      up to 125 m                           0   0.0%
+  #dc4c32      up to 150 m                           0   0.0%
+  #b82a30      up to 175 m                           0   0.0%
+  #88142e      up to 200 m                           0   0.0%
+  #480828      over 200 m                            0   0.0%
+  #3c6096 \\\\\\  best crossing below 30.0 degrees      4  26.7%
+  #aaaaaa ///  fewer than two towers reach           0   0.0%
+  A white dot in a black ring is a tower.
+  A teal line is the edge of the study area.
+
+  Map           5 x 3 cells of 500 m
+  Towers        2, with a range of 3600 m
+  Usable        11 of 15 (73.3%)
+  Best error    64.3 m at 1250,1250
+  Median error  75.5 m
+  Worst error   91.9 m at 250,1250
+
+  Study area    12 of 15 cells
+  Usable in it  8 of 12 (66.7%)
+  On target     3 of 12 (25.0%) within 70 m
+
+  """
+
+test "the line is cut off at the border, and a tower on it keeps its whole mark" with scenarios {
+  with_tool(() => {
+    area = "--area '250,750 1750,750 1750,1250 3000,1250 3000,-400 250,-400'"
+    command = "-t 250,750 -t 2100,100 {flat_valley} --zoom 20 --target 70 {area} -o map.ppm"
+    expect run_command(command).exit_code == 0
+    plain = saved_pixels(100, 60)
+    expect run_command("--show-area {command}") == CommandResult { stdout: cut_off_report }
+    lined = saved_pixels(100, 60)
+    expect lined.count(pixel => pixel == "00a8a0") == 252
+    for at, pixel in plain {
+      if pixel == "ffffff" or pixel == "000000" { expect lined[at] == pixel }
+    }
+  })
+}
+
+const outlined_choice_report = """
+  Colour       Expected error                    Cells  Share
+  #fffacd      up to 25 m                            3   3.8%
+  #fee696      up to 50 m                            6   7.5%
+  #fdc869      up to 75 m                           22  27.5%
+  #faa24b      up to 100 m                          18  22.5%
+  #f0783a      up to 125 m                          14  17.5%
+  #dc4c32      up to 150 m                           4   5.0%
+  #b82a30      up to 175 m                           0   0.0%
+  #88142e      up to 200 m                           1   1.3%
+  #480828      over 200 m                            0   0.0%
+  #3c6096 \\\\\\  best crossing below 30.0 degrees      9  11.3%
+  #aaaaaa ///  fewer than two towers reach           3   3.8%
+  A white dot in a black ring is a tower.
+  A teal line is the edge of the study area.
+
+  Map           10 x 8 cells of 400 m
+  Towers        4, with a range of 2400 m
+  Usable        68 of 80 (85.0%)
+  Best error    21.6 m at 2200,1000
+  Median error  77.6 m
+  Worst error   187.3 m at 2600,3000
+
+  Study area    34 of 80 cells
+  Usable in it  33 of 34 (97.1%)
+  On target     20 of 34 (58.8%) within 75 m
+
+  Rank  On target  Usable  Sites
+     1         20      33  1800,1100 2500,2900
+     2         17      33  1800,1100 3400,900
+     3         15      34  2500,2900 3400,900
+
+  """
+
+test "a choice's map has the same line as its sites get by -t" with scenarios {
+  with_tool(() => {
+    masts = "-t 900,1700 -t 2000,700 --range 2400 --bearing-error 2 --grid 10x8 --cell-size 400"
+    area = "--target 75 --area '200,200 1300,200 3900,2100 3900,2900 2900,2900 200,1100'"
+    command = "{masts} --seed 7 --zoom 20 {area} --show-area -o map.ppm"
+    offered = "--candidate 2500,2900 --candidate 1800,1100 --candidate 3400,900"
+    expect run_command("{command} {offered} --choose 2")
+      == CommandResult { stdout: outlined_choice_report }
+    chosen = saved_pixels(200, 160)
+    expect chosen.has("00a8a0")
+    expect run_command("{command} -t 1800,1100 -t 2500,2900").exit_code == 0
+    expect saved_pixels(200, 160) == chosen
+  })
+}
+
+test "--show-area is refused without an area, twice or with a value" with scenarios {
+  area = "--target 75 --area '0,0 1500,0 1500,900'"
+  (more, message) = each(
+    ("--show-area", "--show-area needs --area"),
+    ("--target 75 --show-area", "--show-area needs --area"),
+    ("{area} --show-area --show-area", "--show-area was given twice"),
+    ("{area} --show-area=false", "--show-area doesn't take a value"),
+  )
+
+  with_tool(() => check_refusal(more, message))
+}
+
+test "--show-area only adds teal and a line of the legend, and hides no cell" (
+  plan: Plan,
+  corners: Offers,
+  is_choosing: Bool,
+) with scenarios {
+  outline = corners.map(((x, y)) => "{50 * x},{50 * y}").join(" ")
+  choice = if is_choosing { "--candidate 1,1 --candidate 299,1 --choose 1" } else { "" }
+  command = "{plan.command()} --target 20 --area '50,50 150,50 {outline}' {choice}"
+  (width, height) = (plan.columns * plan.zoom, plan.rows * plan.zoom)
+  with_tool(() => {
+    var expected = run_command(command).stdout.lines().map(line => "{line}")
+    plain = saved_pixels(width, height)
+    expected.insert(13, teal_line)
+    expect run_command("{command} --show-area")
+      == CommandResult { stdout: "{expected.join("\n")}\n" }
+
+    var visible_cells = Set<(Int, Int)>()
+    for at, pixel in saved_pixels(width, height) {
+      expect pixel == plain[at] or pixel == "00a8a0"
+      if line_colours.any(colours => colours.has(pixel)) {
+        visible_cells.add((at % width / plan.zoom, at / width / plan.zoom))
+      }
+    }
+
+    expect visible_cells.size == plan.columns * plan.rows
   })
 }

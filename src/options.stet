@@ -1,6 +1,8 @@
 // The command line.
 import cli
+import system { Setting }
 import ./area { Area }
+import ./boundary
 import ./palette { Bands }
 import ./picture { Zoom }
 import ./ranking { Choice, are_apart }
@@ -24,17 +26,26 @@ pub data Options {
   zoom: Zoom = 4,              // the pixels along a cell's side
   target: Length?,             // the largest error that the study can accept
   area: Outline?,              // the study area, as "X,Y X,Y X,Y ..." (the whole map by default)
+  show_area: Bool,             // draw the study area's outline in teal (not at zoom 1)
   candidates: Candidates,      // a site where a mast could stand; give up to 20
   choose: ChoiceSize?,         // how many candidates to pick, by the target
   out: cli.File,               // the PPM file to write
 }
   where area is none or target is not none, "--area needs --target",
+    not show_area or area is not none, "--show-area needs --area",
     choose is none or target is not none, "--choose needs --target",
     candidates.is_empty() or choose is not none, "--candidate needs --choose",
     (choose else 0) <= candidates.size, "--choose is more than the number of --candidate sites",
     are_apart(candidates.map(position => position.tower)),
     "--candidate is on the same spot as another",
     not any_shares_spot(candidates, towers), "--candidate is on the same spot as a tower"
+
+// std/cli's `reject_repeats` lets a flag be repeated, so this counts the only one. Like std/cli, it
+// stops at a request for help. None of these words can be a value, since they start with a dash.
+pub fn repeats_show_area(arguments: [Setting]) -> Bool {
+  help = arguments.find_where(word => word == "--help" or word.starts_with("-h"))
+  arguments[..help else arguments.size].count(word => word == "--show-area") > 1
+}
 
 const max_candidates = 20
 
@@ -132,11 +143,18 @@ pub fn Options.map_grid(self) -> Grid {
 
 pub fn Options.bands(self) -> Bands { Bands { width: @band_width } }
 
+fn Outline.area(self) -> Area { Area(@corners.map(corner => corner.tower.place())) }
+
 // Returns none if there's no target.
 pub fn Options.study(self) -> Study? {
   target = try @target
-  area = @area.map(outline => Area(outline.corners.map(corner => corner.tower.place())))
-  Study(@map_grid(), area, target)
+  Study(@map_grid(), @area.map(outline => outline.area()), target)
+}
+
+// Says which pixels are on the study area's line, or returns none if it isn't to be shown.
+pub fn Options.area_line(self) -> List<Bool>? {
+  if not @show_area { return none }
+  @area.map(outline => boundary.line_around(outline.area(), @map_grid(), @zoom))
 }
 
 // Returns the choices with the best first, or an empty list if there's nothing to choose.

@@ -134,8 +134,9 @@ fn tower_line(zoom: Zoom) -> Text {
   "A white dot in a black ring is a tower."
 }
 
-pub fn describe(map: Survey, site: Site, bands: Bands, zoom: Zoom) -> Text {
-  "{legend(map, site, bands)}{tower_line(zoom)}\n\n{summary(map, site)}"
+pub fn describe(map: Survey, site: Site, bands: Bands, zoom: Zoom, shows_area: Bool) -> Text {
+  area_line = if shows_area { "A teal line is the edge of the study area.\n" } else { "" }
+  "{legend(map, site, bands)}{tower_line(zoom)}\n{area_line}\n{summary(map, site)}"
 }
 
 pub fn describe_study(map: Survey, study: Study) -> Text {
