@@ -125,20 +125,47 @@ spec fn is_last_of_cell(
 // Whether the line and the marks cover all the rest of the cell whose top left pixel is given.
 fn covers_rest_of_cell(
   line: [Bool],
-  places: [Vec2<F64>],
-  width: Size,
+  towers: [Tower],
+  grid: Grid,
   zoom: Zoom,
   left: Size,
   top: Size,
 ) -> Bool {
+  claim result == is_last_of_cell(line, towers, grid, zoom, left, top)
+
+  places = towers.map(tower => place(tower, grid, zoom))
   for y in top..top + zoom {
     for x in left..left + zoom {
-      if x == left and y == top { continue }
-      if not line[y * width + x] and tower_colour_at(places, x, y) is none { return false }
+      if (x == left and y == top) or line[y * (grid.columns * zoom) + x] { continue }
+      if tower_colour_at(places, x, y) is none { return false }
+      prove has_tower_within(7.0, towers, grid, zoom, x, y)
     }
   }
 
   true
+}
+
+// Whether the pixel at (x, y) is teal, unless a mark is over it.
+spec fn has_line_at(
+  line: [Bool]?,
+  towers: [Tower],
+  grid: Grid,
+  zoom: Zoom,
+  x: Size,
+  y: Size,
+) -> Bool {
+  line is some(is_on)
+    and is_on.get(y * (grid.columns * zoom) + x) == true
+    and not (x % zoom == 0 and y % zoom == 0 and is_last_of_cell(is_on, towers, grid, zoom, x, y))
+}
+
+// Like a mark, the line never hides a whole cell, but it only leaves a pixel where it has to.
+fn paints_line(line: [Bool]?, towers: [Tower], grid: Grid, zoom: Zoom, x: Size, y: Size) -> Bool {
+  claim result == has_line_at(line, towers, grid, zoom, x, y)
+
+  some(is_on) = line else return false
+  is_on[y * (grid.columns * zoom) + x]
+    and not (is_cell_corner(x, y, zoom) and covers_rest_of_cell(is_on, towers, grid, zoom, x, y))
 }
 
 // `line` says for each pixel whether it's on the study area's line.
@@ -153,9 +180,7 @@ pub fn draw(map: Survey, towers: [Tower], bands: Bands, zoom: Zoom, line: [Bool]
     (x, y) = (at % result.width, at / result.width)
     is_corner = x % zoom == 0 and y % zoom == 0
     if is_corner or not has_tower_within(7.0, towers, map.grid, zoom, x, y) {
-      if line is some(is_on)
-          and is_on[at]
-          and not (is_corner and is_last_of_cell(is_on, towers, map.grid, zoom, x, y)) {
+      if has_line_at(line, towers, map.grid, zoom, x, y) {
         pixel == teal
       } else {
         shows(pixel, map.cells[y / zoom * map.grid.columns + x / zoom], bands)
@@ -175,16 +200,78 @@ pub fn draw(map: Survey, towers: [Tower], bands: Bands, zoom: Zoom, line: [Bool]
       return mark
     }
 
-    // Like a mark, the line never hides a whole cell, but it only leaves a pixel where it has to.
-    if line is some(is_on)
-        and is_on[at]
-        and not (is_cell_corner(x, y, zoom)
-          and covers_rest_of_cell(is_on, places, width, zoom, x, y)) {
-      return teal
-    }
-
+    if paints_line(line, towers, map.grid, zoom, x, y) { return teal }
     paint(map.cells[y / zoom * map.grid.columns + x / zoom], bands, x, y)
   })
 
   Image { width, height, pixels }
+}
+
+// Where a pixel of a cell is in the picture, and which cell the picture has there.
+proof fn pixel_of_cell(grid: Grid, zoom: Zoom, column: Size, row: Size, x: Int, y: Int) {
+  require column < grid.columns, row < grid.rows
+  require column * zoom <= x < column * zoom + zoom, row * zoom <= y < row * zoom + zoom
+
+  spec width = grid.columns * zoom
+  claim 0 <= y * width + x < width * (grid.rows * zoom)
+  claim (y * width + x) % width == x and (y * width + x) / width == y
+  claim x / zoom == column and y / zoom == row
+  claim (x % zoom == 0) == (x == column * zoom) and (y % zoom == 0) == (y == row * zoom)
+
+  index_splits(y, x, width)
+  index_splits(column, x - column * zoom, zoom)
+  index_splits(row, y - row * zoom, zoom)
+}
+
+// Wherever the towers and the line are, some pixel of every cell shows its shade or its hatching.
+pub proof fn no_cell_is_hidden(
+  map: Survey,
+  towers: [Tower],
+  bands: Bands,
+  zoom: Zoom,
+  line: [Bool]?,
+  column: Size,
+  row: Size,
+) {
+  require column < map.grid.columns, row < map.grid.rows
+  require if line is some(is_on) {
+    is_on.size == map.grid.columns * zoom * (map.grid.rows * zoom)
+  }
+
+  spec quality = map.cells[row * map.grid.columns + column]
+  claim if draw(map, towers, bands, zoom, line) returns image {
+    any y in row * zoom..row * zoom + zoom {
+      any x in column * zoom..column * zoom + zoom {
+        shows(image.pixels[y * image.width + x], quality, bands)
+      }
+    }
+  }
+
+  (left, top) = (column * zoom, row * zoom)
+  if draw(map, towers, bands, zoom, line) returns image {
+    prove every y in top..top + zoom {
+      every x in left..left + zoom {
+        if not has_line_at(line, towers, map.grid, zoom, x, y)
+            and ((x == left and y == top)
+              or not has_tower_within(7.0, towers, map.grid, zoom, x, y)) {
+          shows(image.pixels[y * image.width + x], quality, bands)
+        }
+      }
+    } by {
+      pixel_of_cell(map.grid, zoom, column, row, x, y)
+    }
+
+    // Either the top left pixel shows the cell, or it's teal because another one does.
+    if not has_line_at(line, towers, map.grid, zoom, left, top) {
+      prove shows(image.pixels[top * image.width + left], quality, bands)
+    } else {
+      pixel_of_cell(map.grid, zoom, column, row, left, top)
+      prove any y in top..top + zoom {
+        any x in left..left + zoom {
+          not has_line_at(line, towers, map.grid, zoom, x, y)
+            and not has_tower_within(7.0, towers, map.grid, zoom, x, y)
+        }
+      }
+    }
+  }
 }
