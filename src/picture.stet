@@ -217,10 +217,6 @@ proof fn pixel_of_cell(grid: Grid, zoom: Zoom, column: Size, row: Size, x: Int, 
   claim (y * width + x) % width == x and (y * width + x) / width == y
   claim x / zoom == column and y / zoom == row
   claim (x % zoom == 0) == (x == column * zoom) and (y % zoom == 0) == (y == row * zoom)
-
-  index_splits(y, x, width)
-  index_splits(column, x - column * zoom, zoom)
-  index_splits(row, y - row * zoom, zoom)
 }
 
 // Wherever the towers and the line are, some pixel of every cell shows its shade or its hatching.
