@@ -36,6 +36,16 @@ check_size 1000000 1 1
 check_size 1 1000000 1
 check_size 2 1 1000
 
+# An edge from 1e9 m away runs the length of the longest sides, between two rows or columns of
+# pixels. Each cell is 2 by 2, so it would be hidden, and keeps one pixel of its four.
+check_line() {
+  "$PROGRAM" $layout --grid "$1" --zoom 2 --target 75 --area "$2" --show-area -o line.ppm > legend
+  teal=$(tail -c 12000000 line.ppm | od -An -v -tx1 | tr -d ' \n' | fold -w 6 | grep -c 00a8a0)
+  [ "$teal" -eq 3000000 ] || fail "the line on $1 has $teal pixels"
+}
+check_line 1000000x1 '-1e9,12.5 1e9,12.5 0,1e9'
+check_line 1x1000000 '12.5,-1e9 12.5,1e9 1e9,0'
+
 # The most choices there can be, with every mast in reach of every cell, take under a minute. The
 # map and the report are those of the best choice's sites, given as towers.
 candidates=$(
