@@ -1,10 +1,10 @@
 # Notes
 
 ## Open questions
-- **May the study area's line hide a whole cell?** It was asked for at about two pixels wide whatever
+- **May the study area's line hide a whole cell?** It's meant to be about two pixels wide whatever
   the zoom, but at a small zoom that covers whole cells, against rules 3 and 6. The rules win for
-  now: a cell that would be hidden keeps its top left pixel. So the line has pinholes at zoom 2, and
-  **isn't drawn at all at zoom 1**, where a cell is one pixel.
+  now: a cell that would be hidden keeps its top left pixel. So the line can have pinholes, mostly
+  at zoom 2 or beside a tower, and **isn't drawn at all at zoom 1**, where a cell is one pixel.
 - **If not, should the legend say so at zoom 1,** as it does for towers? For now it has "A teal line
   is the edge of the study area." at every zoom, as asked.
 

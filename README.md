@@ -31,6 +31,11 @@ outline needs three or more corners, closes itself, and may be concave or leave 
 belongs if its centre is inside or exactly on it, by the even-odd rule if it crosses itself. An area
 that holds no cell is refused. The picture, legend and summary still cover the whole map.
 
+`--show-area` draws that outline as a teal line, about two pixels wide, and adds it to the legend.
+It needs `--area`. The line goes over the cells and under the towers, and is cut off where it leaves
+the map. It never hides a whole cell: one that would be hidden keeps its top left pixel. So the line
+may have pinholes, and isn't drawn at `--zoom 1`, where a cell is one pixel.
+
 ## Choosing sites
 Give up to 20 sites where a mast could stand, each by `--candidate X,Y`, and `--choose N` picks the
 N that put most of the study area on target. It needs `--target`. Any `-t` towers always stay, and a
@@ -39,7 +44,8 @@ candidate can't share a spot with one of them or with another candidate.
     tmp/main -t 900,1700 -t 2000,700 --range 2400 --bearing-error 2 --grid 200x150 --seed 7 \
       --target 75 --area "200,200 1300,200 3900,2100 3900,2900 2900,2900 200,1100" \
       --candidate 2500,2900 --candidate 1800,1100 --candidate 2600,500 \
-      --candidate 300,2000 --candidate 1000,1100 --candidate 3400,900 --choose 2 -o map.ppm
+      --candidate 300,2000 --candidate 1000,1100 --candidate 3400,900 --choose 2 \
+      --show-area -o map.ppm
 
 The map, legend and summary are those of the best choice. They're followed by its score, and by the
 best five choices, in case a landowner refuses:
@@ -84,15 +90,18 @@ The proofs are about runs that finish. They don't rule out a crash, or running o
 - Adding a tower, anywhere in the list, never hatches a cell or raises its error.
 - An error gets the shade of the band that holds it. A larger error never gets a lighter shade, and
   every error above the top band gets the last colour.
-- Every pixel shows its own cell: its shade, or the hatching for its own reason. The exception is a
+- Every pixel shows its own cell: its shade, or the hatching for its own reason. One exception is a
   tower's mark, which is exactly the pixels within 7 of a tower, apart from each cell's top left
-  one. The shades, the two hatchings and the marks share no colour. That they look different, and
-  the hatchings' stripes, are only tested.
+  one. The other is the study area's line. Its pixels are teal, apart from those in a mark, and the
+  top left one of a cell that would be hidden. The shades, the two hatchings, the marks and the line
+  share no colour. That they look different, the hatchings' stripes and finding which pixels are on
+  the line are only tested.
+- Wherever the towers and the line are, every cell has a pixel that shows its shade or hatching.
 - The PPM's header reads back as the picture's width and height, and is followed by exactly three
   bytes for each pixel, which are its colour. Saving those bytes is only tested.
 - The legend counts every cell once, under the colour that it has on the map, and is made from the
-  same cells, bands and zoom as the picture. Its labels, shares, line on towers and printing are
-  only tested.
+  same cells, bands and zoom as the picture. Its labels, shares, lines on towers and the study area,
+  and printing are only tested.
 - The summary's count of usable cells, and their best, median and worst errors, are right. Printing
   them is only tested.
 - A layout's score counts exactly the study area's cells that aren't hatched, and those whose error
@@ -123,6 +132,8 @@ saved. That no option can cause one is only tested, at the ends of every range.
   do by `-t`, and each printed rank has the counts that its sites get by `-t`. The whole ranking
   agrees with one made by surveying every choice.
 - An outline holds the cells that a plain model says, either way round.
+- The line has the pixels that a plain model says, with decimal cell sizes too. On small generated
+  layouts, `--show-area` only turns pixels teal and adds its line to the legend.
 - Choosing 10 of 20 on a 200x150 grid takes under a minute.
 - With a tower on the map, the legend describes a tower's dot exactly when the picture has one.
 - Options are read and refused as described, including a repeat of each one in any spelling, and a
