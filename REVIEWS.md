@@ -37,3 +37,31 @@ These describe the program at the time of the review. NOTES.md and README.md hav
   still says what a tower looks like.
 - **Do layouts have hundreds of towers?** Every pair in range is tried at every cell. On four cores,
   1000x750 cells take 0.6 s with 10 towers, 6 s with 50 and 82 s with 200.
+
+## 2027-01-07: review after scoring, choosing and `--show-area`
+**No bug found.** Read the code and every claim, and ran the built program:
+- on about 3,900 random commands, with ties, decimal cell sizes, far corners and outlines that cross
+  themselves. The area's cells and the line's pixels matched exact fractions. The ranks matched a
+  separate model on flat ground, and each choice's run by `-t` with hills. Each chosen map was that
+  of its sites by `-t`, in a shuffled order.
+- on the given cases, README's example of choosing, and odd spellings, repeats and numbers.
+- with links, pipes, devices, odd file names, a file size limit, four runs saving one file, and a
+  single core.
+- with 12,000 corners, 40 towers and 20 candidates, zoom 1,000, and maps far too large for memory.
+  A map that only just exceeds the memory wasn't tried.
+
+### For the owner to decide
+Each command also needs `-t 1500,1200 -t 3300,1300 -t 2400,2400 --range 2400 --bearing-error 2
+--target 75 --area "2000,1500 4500,1500 4500,3500 2000,3500" -o FILE`.
+1. **Should the score warn when part of the study area is off the map?** With `--grid 200x150` the
+   whole area is on the map, and 37.0% is on target. With `--grid 100x80`, 95% of it is off the map,
+   and the report says "On target 400 of 400 (100.0%)". `--choose` ranks by the same cells. An
+   outline may leave the map, but nothing that's printed says that it did.
+2. **Should the legend describe a line that isn't drawn?** `--grid 200x150 --zoom 1 --show-area`
+   exits with 0 and prints "A teal line is the edge of the study area.", but no pixel is teal. The
+   ticket asks for the line "whatever the zoom", and a reader could conclude that the outline is off
+   the map. The same mismatch for towers was treated as a fault. NOTES.md has this as an open
+   question, and README.md and the help say that the line isn't drawn.
+
+On fine grids, two jobs are slow. On four cores, choosing 10 of 20 takes 3.5 s for 200x150 cells and
+91 s for 1000x750. On 2000x1500 cells, an area takes 6 s with 2,000 corners and 34 s with 12,000.
