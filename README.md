@@ -83,35 +83,46 @@ degrees at a crossing of 30, most fixes are still within it, but a few land very
 
 ## What's proved
 The proofs are about runs that finish. They don't rule out a crash, or running out of memory.
+
+They cover the calculations, and not what comes before or after them. It's only tested that your
+options reach the calculations as you gave them, that the map's bytes are saved, and that the
+results are printed with the right labels, positions and percentages.
+
+Cells:
 - A cell is hatched exactly when fewer than two towers reach it, or every pair of its bearings
-  crosses below the threshold. A shaded cell's error is the smallest among its safe pairs. Working
+  crosses below the safe angle. A shaded cell's error is the smallest among its safe pairs. Working
   out where a cell is, which towers reach it, their bearings and angles, and each pair's error is
   only tested.
 - Adding a tower, anywhere in the list, never hatches a cell or raises its error.
+
+The picture:
 - An error gets the shade of the band that holds it. A larger error never gets a lighter shade, and
   every error above the top band gets the last colour.
-- Every pixel shows its own cell: its shade, or the hatching for its own reason. One exception is a
-  tower's mark, which is exactly the pixels within 7 of a tower, apart from each cell's top left
-  one. The other is the study area's line. Its pixels are teal, apart from those in a mark, and the
-  top left one of a cell that would be hidden. The shades, the two hatchings, the marks and the line
-  share no colour. That they look different, the hatchings' stripes and finding which pixels are on
-  the line are only tested.
-- Wherever the towers and the line are, every cell has a pixel that shows its shade or hatching.
-- The PPM's header reads back as the picture's width and height, and is followed by exactly three
-  bytes for each pixel, which are its colour. Saving those bytes is only tested.
-- The legend counts every cell once, under the colour that it has on the map, and is made from the
-  same cells, bands and zoom as the picture. Its labels, shares, lines on towers and the study area,
-  and printing are only tested.
-- The summary's count of usable cells, and their best, median and worst errors, are right. Printing
-  them is only tested.
-- A layout's score counts exactly the study area's cells that aren't hatched, and those whose error
-  is at most the target. Finding which cells are in the area, and printing the score, are only
+- Apart from the towers' marks and the study area's line, every pixel shows its own cell's shade, or
+  the right one of the two hatchings.
+- The marks and the line never hide a whole cell, so at `--zoom 1` neither is drawn.
+- A mark covers everything within 7 pixels of its tower, except each cell's top left pixel.
+- The line is teal, and goes under the marks. Its only other gaps are the top left pixels of cells
+  that would be hidden. Finding which pixels are on the line is only tested.
+- The shades, the two hatchings, the marks and the line share no colour. That they look different,
+  and that the hatchings are striped, is only tested.
+- The PPM's header gives the picture's width and height. Exactly three bytes follow for each pixel,
+  and they are its colour.
+
+The report:
+- The legend counts every cell once, under the shade or hatching that it has on the map.
+- The summary's count of usable cells, and their best, median and worst errors, are right.
+- A layout's score counts exactly the study area's cells that aren't hatched, and those of them
+  whose error is at most the target. Finding which cells are in the area is only tested.
+
+Choosing:
+- Every choice of N candidates is ranked, by cells on target and then by usable cells. So no choice
+  puts more on target than the first. Breaking ties by site, and listing no choice twice, are only
   tested.
-- Every choice of N candidates is ranked, with the counts that a survey gives when its sites are
-  listed after the towers. Choices are in order of cells on target and then of usable cells, so none
-  puts more on target than the first. The map is of the towers and that first choice. Passing the
-  options to the search, breaking ties by site, listing no choice twice and printing the ranks are
-  only tested.
+- Each choice has the counts that you'd get by adding its sites with `-t`, after your towers.
+- The map is of your towers and the first choice.
+
+Refusals:
 - A refused command, which exits with 2, touches no file. Which commands are refused is only tested.
 
 ## What's checked as it runs
