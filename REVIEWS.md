@@ -65,3 +65,38 @@ Each command also needs `-t 1500,1200 -t 3300,1300 -t 2400,2400 --range 2400 --b
 
 On fine grids, two jobs are slow. On four cores, choosing 10 of 20 takes 3.5 s for 200x150 cells and
 91 s for 1000x750. On 2000x1500 cells, an area takes 6 s with 2,000 corners and 34 s with 12,000.
+
+## 2027-01-07: second review of the same code
+**No bug found.** Read the code and its claims, and ran the built program where the last review
+hadn't:
+- on 3,000 random layouts with hills, against a separate model that shares only the noise and finds
+  each fix by intersecting two lines. Biases were up to 90 degrees, and about half of the runs chose
+  sites. Every pixel outside the marks, the legend, the summary's errors and their places, the count
+  on target and the ranks agreed.
+- on files of 2.3 and 4.4 GB. Each had the size that its header promised, and the right colour in
+  the middle of every cell. A 5000x3750 grid with `--target` took 8 s and 2 GB.
+- with an interrupt, a termination and a hang-up during the save. The old map was kept each time.
+  A hidden part file stays beside it until the next save.
+- with standard output closed, dangling, looping and hard links, and a 255-byte file name.
+- on pasted text, such as CR LF, thousands separators, and corners as `X Y,X Y` or `X,Y,Z`. Each was
+  read rightly or refused.
+- with the same content twice, and one outline inside another. A repeated tower only turns some
+  grey hatching blue, and an inner outline cuts a hole.
+
+### For the owner to decide
+The last review's two questions are still open. Each command here also needs `--bearing-error 2`.
+1. **Should an outline that's given twice be refused?** Take `-t 1500,1200 -t 3300,1300 -t 2400,2400
+   --range 2400 --grid 200x150 --target 75 --show-area -o FILE`. With `--area "1000,1000 4000,1000
+   4000,3000 3000,3000"`, the area has 6,440 cells and 64.6% are on target. With those corners
+   pasted twice, it has only the 80 cells on its edge, and 57.5% are on target. That follows the
+   even-odd rule, and the count is printed. But the two maps are the same byte for byte, so
+   `--show-area` makes the mistake look right.
+2. **Should a bad `--out` be noticed before the work is done?** Take `-t 2500,1900 --range 9000
+   --grid 1000x750 --cell-size 5 --target 40 --choose 10 -o missing/map.ppm`, with the 20 candidates
+   of test/run.sh. It worked for 155 s on four cores, and then said that there's no such folder and
+   exited with 1. The ranking wasn't printed, so the whole run has to be repeated.
+3. **Should a map that only just exceeds the memory be refused?** README.md promises exit code 102.
+   On a 24 GB machine, its first example does exit with 102 at once with `--zoom 600`. With
+   `--zoom 400` it was granted 28 GB, and was still filling that when I stopped it at 18 GB. I didn't
+   let it exhaust the machine, so **I haven't seen how it ends**. I'd expect the system to kill it,
+   with no message and another code. The old map was kept.
