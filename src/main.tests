@@ -654,6 +654,7 @@ const notched_report = """
   Study area    9 of 15 cells
   Usable in it  6 of 9 (66.7%)
   On target     3 of 9 (33.3%) within 60 m
+  The study area runs off the map, and only the part on the map is scored.
 
   """
 
@@ -965,6 +966,7 @@ test "an outline that's all off the map changes only the legend" with scenarios 
       Study area    15 of 15 cells
       Usable in it  14 of 15 (93.3%)
       On target     6 of 15 (40.0%) within 125 m
+      The study area runs off the map, and only the part on the map is scored.
       """
 
     expect run_command("{command} --show-area -o map.ppm")
@@ -1000,6 +1002,7 @@ const cut_off_report = """
   Study area    12 of 15 cells
   Usable in it  8 of 12 (66.7%)
   On target     3 of 12 (25.0%) within 70 m
+  The study area runs off the map, and only the part on the map is scored.
 
   """
 
@@ -1104,5 +1107,126 @@ test "--show-area only adds teal and a line of the legend, and hides no cell" (
     }
 
     expect visible_cells.size == plan.columns * plan.rows
+  })
+}
+
+const mostly_off_report = """
+  Colour       Expected error                    Cells  Share
+  #fffacd      up to 25 m                            0   0.0%
+  #fee696      up to 50 m                          170   2.1%
+  #fdc869      up to 75 m                        2,851  35.6%
+  #faa24b      up to 100 m                         927  11.6%
+  #f0783a      up to 125 m                         684   8.6%
+  #dc4c32      up to 150 m                         566   7.1%
+  #b82a30      up to 175 m                         326   4.1%
+  #88142e      up to 200 m                         272   3.4%
+  #480828      over 200 m                          108   1.4%
+  #3c6096 \\\\\\  best crossing below 30.0 degrees    337   4.2%
+  #aaaaaa ///  fewer than two towers reach       1,759  22.0%
+  A white dot in a black ring is a tower.
+
+  Map           100 x 80 cells of 25 m
+  Towers        3, with a range of 2400 m
+  Usable        5,904 of 8,000 (73.8%)
+  Best error    45.8 m at 2487.5,1487.5
+  Median error  74.3 m
+  Worst error   230.5 m at 262.5,1312.5
+
+  Study area    400 of 8,000 cells
+  Usable in it  400 of 400 (100.0%)
+  On target     400 of 400 (100.0%) within 75 m
+  The study area runs off the map, and only the part on the map is scored.
+
+  """
+
+const three_masts = "-t 1500,1200 -t 3300,1300 -t 2400,2400 --range 2400 --bearing-error 2"
+
+test "a perfect score says that its study area runs off the map" with scenarios {
+  with_tool(() => {
+    area = "--target 75 --area '2000,1500 4500,1500 4500,3500 2000,3500'"
+    expect run_command("{three_masts} --grid 100x80 {area} -o map.ppm")
+      == CommandResult { stdout: mostly_off_report }
+  })
+}
+
+const barely_off_report = """
+  Colour       Expected error                    Cells  Share
+  #fffacd      up to 25 m                            3   3.8%
+  #fee696      up to 50 m                            6   7.5%
+  #fdc869      up to 75 m                           22  27.5%
+  #faa24b      up to 100 m                          18  22.5%
+  #f0783a      up to 125 m                          14  17.5%
+  #dc4c32      up to 150 m                           4   5.0%
+  #b82a30      up to 175 m                           0   0.0%
+  #88142e      up to 200 m                           1   1.3%
+  #480828      over 200 m                            0   0.0%
+  #3c6096 \\\\\\  best crossing below 30.0 degrees      9  11.3%
+  #aaaaaa ///  fewer than two towers reach           3   3.8%
+  A white dot in a black ring is a tower.
+
+  Map           10 x 8 cells of 400 m
+  Towers        4, with a range of 2400 m
+  Usable        68 of 80 (85.0%)
+  Best error    21.6 m at 2200,1000
+  Median error  77.6 m
+  Worst error   187.3 m at 2600,3000
+
+  Study area    36 of 80 cells
+  Usable in it  33 of 36 (91.7%)
+  On target     20 of 36 (55.6%) within 75 m
+  The study area runs off the map, and only the part on the map is scored.
+
+  Rank  On target  Usable  Sites
+     1         20      33  1800,1100 2500,2900
+     2         17      33  1800,1100 3400,900
+     3         15      36  2500,2900 3400,900
+
+  """
+
+test "so does a choice's, above the ranking, for a corner a millimetre off" with scenarios {
+  with_tool(() => {
+    masts = "-t 900,1700 -t 2000,700 --range 2400 --bearing-error 2 --grid 10x8 --cell-size 400"
+    area = "--target 75 --area '200,200 1300,200 3900,2100 3900,3200.001 2900,2900 200,1100'"
+    offered = "--candidate 2500,2900 --candidate 1800,1100 --candidate 3400,900"
+    expect run_command("{masts} --seed 7 {area} {offered} --choose 2 -o map.ppm")
+      == CommandResult { stdout: barely_off_report }
+  })
+}
+
+const border_report = """
+  Colour       Expected error                    Cells   Share
+  #fffacd      up to 25 m                            0    0.0%
+  #fee696      up to 50 m                           18  100.0%
+  #fdc869      up to 75 m                            0    0.0%
+  #faa24b      up to 100 m                           0    0.0%
+  #f0783a      up to 125 m                           0    0.0%
+  #dc4c32      up to 150 m                           0    0.0%
+  #b82a30      up to 175 m                           0    0.0%
+  #88142e      up to 200 m                           0    0.0%
+  #480828      over 200 m                            0    0.0%
+  #3c6096 \\\\\\  best crossing below 30.0 degrees      0    0.0%
+  #aaaaaa ///  fewer than two towers reach           0    0.0%
+  A white dot in a black ring is a tower.
+
+  Map           6 x 3 cells of 33.3 m
+  Towers        2, with a range of 2400 m
+  Usable        18 of 18 (100.0%)
+  Best error    32.1 m at 116.55,83.25
+  Median error  32.3 m
+  Worst error   33.0 m at 16.65,16.65
+
+  Study area    18 of 18 cells
+  Usable in it  18 of 18 (100.0%)
+  On target     0 of 18 (0.0%) within 30 m
+
+  """
+
+// In floats, 6 * 33.3 is less than 199.8.
+test "an outline along the map's border isn't off it" with scenarios {
+  with_tool(() => {
+    masts = "-t -400,-250 -t 600,-300 --range 2400 --bearing-error 2 --max-bias 0"
+    area = "--target 30 --area '0,0 199.8,0 199.8,99.9 199.8,99.9 0,99.9 0,0'"
+    expect run_command("{masts} --grid 6x3 --cell-size 33.3 {area} -o map.ppm")
+      == CommandResult { stdout: border_report }
   })
 }
