@@ -1230,3 +1230,83 @@ test "an outline along the map's border isn't off it" with scenarios {
       == CommandResult { stdout: border_report }
   })
 }
+
+const off_map_line = "The study area runs off the map, and only the part on the map is scored."
+
+// Whether the warning is printed. If so, it has to be there once, directly under "On target".
+fn is_warned(command: Str) -> Bool {
+  ran = run_command(command)
+  expect ran.exit_code == 0
+  lines = ran.stdout.lines()
+  at = lines.find(off_map_line) else return false
+  expect lines[at - 1].starts_with("On target") and not lines[at + 1..].has(off_map_line)
+  true
+}
+
+fn tenth_micrometres(count: Int) -> Text { "{count}e-7" }
+
+// A coordinate is a few fifths of a micrometre from the map's middle, or from one of its borders.
+type Halves = Int where 0 <= it <= 2
+type Fifths = Int where -4 <= it <= 4
+data Near { halves: Halves, fifths: Fifths }
+type NearCorners = List<(Near, Near)> where 1 <= it.size <= 3
+type CellMicrometres = Int where 1000 <= it <= 1_000_000_000_000
+
+fn Near.along(self, micrometres: Int) -> Text {
+  tenth_micrometres(5 * @halves * micrometres + 2 * @fifths)
+}
+
+fn Near.is_outside(self) -> Bool {
+  (@halves == 0 and @fifths <= -3) or (@halves == 2 and @fifths >= 3)
+}
+
+test "the warning is printed just when a corner is off the map, to the nearest micrometre" (
+  corners: NearCorners,
+  columns: Small,
+  rows: Small,
+  cell: CellMicrometres,
+  is_choosing: Bool,
+) with scenarios {
+  var outline = corners.map(((x, y)) => "{x.along(columns * cell)},{y.along(rows * cell)}")
+
+  // An edge runs through the first cell's centre, so that the area isn't empty.
+  outline.append(["0,{cell}e-6", "{cell}e-6,0"])
+  grid = "--grid {columns}x{rows} --cell-size {cell}e-6"
+  choice = if is_choosing { "--candidate 1,1 --candidate 299,1 --choose 1" } else { "" }
+  command = "{two_masts} {grid} --target 20 --area '{outline.join(" ")}' {choice} -o map.ppm"
+  with_tool(() => {
+    expect is_warned(command) == corners.any(((x, y)) => x.is_outside() or y.is_outside())
+  })
+}
+
+test "a corner on a border that's halfway between two micrometres isn't off the map"
+    with scenarios {
+  with_tool(() => {
+    for cell in [10_005, 123_000_005, 333_333_335] {
+      for side in [1, 3, 5, 7, 9, 11] {
+        (size, far) = (tenth_micrometres(cell), tenth_micrometres(side * cell))
+        area = "--target 20 --area '0,0 {far},0 {far},{far}'"
+        expect not is_warned(
+          "{two_masts} --grid {side}x{side} --cell-size {size} {area} -o map.ppm"
+        )
+      }
+    }
+  })
+}
+
+test "with no warning, a map that's larger on every side has no more of the study area" (
+  columns: Small,
+  rows: Small,
+  corner: (Step, Step),
+) with scenarios {
+  corners = [(0, 0), (1, 1), corner]
+  rest = "{two_masts} --cell-size 100 --target 20 -o map.ppm"
+  outline = corners.map(((x, y)) => "{50 * x},{50 * y}").join(" ")
+  moved = corners.map(((x, y)) => "{50 * x + 100},{50 * y + 100}").join(" ")
+  with_tool(() => {
+    printed = run_command("{rest} --grid {columns}x{rows} --area '{outline}'").stdout
+    whole = run_command("{rest} --grid 8x8 --area '{moved}'").stdout
+    expect printed.contains(off_map_line)
+      or count_after("Study area", printed) == count_after("Study area", whole)
+  })
+}
