@@ -26,6 +26,7 @@
     with `-t`. Each rank's counts are those that its sites get by `-t`, with the same target and
     area.
 12. `--show-area` changes no pixel that's off the line, and no count, error or rank.
+13. I'm told whenever a corner of my study area is off the map, and only then.
 
 ## Other rules
 - How far a cell's centre is east and north of a tower is taken to the nearest micrometre, as is
@@ -56,6 +57,8 @@
   That isn't refused, and the program is to get no more access in order to notice it.
 - An area's corners are taken to the nearest micrometre, as the cells' centres are. Any run of
   whitespace separates two corners, so there can be none after a comma.
+- The map's border is taken to the nearest micrometre too, and then compared with the corners. One
+  that's outside gets the warning even if a larger map would add no cell to the area.
 - An outline may repeat a corner, or enclose nothing. The cells on it still belong, even on an edge
   that's drawn twice.
 - A pixel is on the study area's line if its centre is at most one pixel from an edge. That's judged

@@ -31,6 +31,10 @@ outline needs three or more corners, closes itself, and may be concave or leave 
 belongs if its centre is inside or exactly on it, by the even-odd rule if it crosses itself. An area
 that holds no cell is refused. The picture, legend and summary still cover the whole map.
 
+If any corner is outside the map, a line under "On target" says that the area runs off the map, and
+that only the part on the map is scored. Sites are chosen by that part too. A corner on the map's
+border, to the nearest micrometre, isn't outside.
+
 `--show-area` draws that outline as a teal line, about two pixels wide, and adds it to the legend.
 It needs `--area`. The line goes over the cells and under the towers, and is cut off where it leaves
 the map. It never hides a whole cell: one that would be hidden keeps its top left pixel. So the line
@@ -143,6 +147,8 @@ saved. That no option can cause one is only tested, at the ends of every range.
   do by `-t`, and each printed rank has the counts that its sites get by `-t`. The whole ranking
   agrees with one made by surveying every choice.
 - An outline holds the cells that a plain model says, either way round.
+- You're told that the study area runs off the map exactly when a corner does, with decimal cell
+  sizes too.
 - The line has the pixels that a plain model says, with decimal cell sizes too. On small generated
   layouts, `--show-area` only turns pixels teal and adds its line to the legend.
 - Choosing 10 of 20 on a 200x150 grid takes under a minute.

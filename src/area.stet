@@ -38,3 +38,8 @@ pub fn Area.holds(self, place: Place) -> Bool {
   @edges.any(edge => edge.touches(place))
     or @edges.count(edge => edge.passes_east_of(place)) % 2 == 1
 }
+
+// Whether every corner is in the rectangle from the origin to `north_east`, or on its border.
+pub fn Area.stays_within(self, north_east: Place) -> Bool {
+  @edges.all(edge => 0 <= edge.start.x <= north_east.x and 0 <= edge.start.y <= north_east.y)
+}

@@ -12,17 +12,13 @@ data Point { x: Integer, y: Integer }
 // The picture, in a unit so small that every corner and every pixel's centre is a whole Point.
 data Canvas { width: Size, height: Size, pixel: Integer, micrometre: Integer }
 
-// A float can't hold a cell size such as 12.3, but it prints as that, so this reads its digits.
 fn Canvas.new(grid: Grid, zoom: Zoom) -> Canvas {
-  cell_size = "{grid.cell_size}"
-  (whole, fraction) = cell_size.cut('.')
-  decimals = fraction else ""
-  digits = Integer.parse_decimal("{whole}{decimals}") else panic("a length has no exponent")
+  (digits, scale) = grid.exact_cell_size()
   Canvas {
     width: grid.columns * zoom,
     height: grid.rows * zoom,
     pixel: digits.mul_int(2_000_000),
-    micrometre: Integer.from_int(10).pow(decimals.size).mul_int(2 * zoom),
+    micrometre: scale.mul_int(2 * zoom),
   }
 }
 

@@ -1269,8 +1269,9 @@ test "the warning is printed just when a corner is off the map, to the nearest m
 ) with scenarios {
   var outline = corners.map(((x, y)) => "{x.along(columns * cell)},{y.along(rows * cell)}")
 
-  // An edge runs through the first cell's centre, so that the area isn't empty.
-  outline.append(["0,{cell}e-6", "{cell}e-6,0"])
+  // One corner is on a cell's centre, so that the area isn't empty.
+  centre = tenth_micrometres(5 * cell)
+  outline.append(["{centre},{centre}", "{centre},0"])
   grid = "--grid {columns}x{rows} --cell-size {cell}e-6"
   choice = if is_choosing { "--candidate 1,1 --candidate 299,1 --choose 1" } else { "" }
   command = "{two_masts} {grid} --target 20 --area '{outline.join(" ")}' {choice} -o map.ppm"

@@ -147,7 +147,9 @@ pub fn describe_study(map: Survey, study: Study) -> Text {
     ["On target", "{share(score.on_target, total)} within {metres(study.target)}"],
   ]
 
-  unicode.format_table(rows, [])
+  scores = unicode.format_table(rows, [])
+  if not study.runs_off_map { return scores }
+  "{scores}The study area runs off the map, and only the part on the map is scored.\n"
 }
 
 const ranks_shown = 5

@@ -5,8 +5,8 @@ import ./site { Length, Place }
 import ./survey { Grid, Survey }
 
 // `cells` has the numbers of the study area's cells, and `target` is the largest error that the
-// study can accept.
-pub data Study { cells: List<Size>, target: Length }
+// study can accept. If the area runs off the map, those cells are only a part of it.
+pub data Study { cells: List<Size>, target: Length, runs_off_map: Bool = false }
 
 pub spec fn Study.fits(self, grid: Grid) -> Bool {
   every cell in @cells { cell < grid.columns * grid.rows }
@@ -18,7 +18,11 @@ pub fn Study.new(grid: Grid, outline: Area?, target: Length) -> Study {
 
   all: List<Size> = List.filled_by(grid.columns * grid.rows, cell => cell)
   some(area) = outline else return Study { cells: all, target }
-  Study { cells: parallel.filter(all, cell => area.holds(Place.at(grid.centre_of(cell)))), target }
+  Study {
+    cells: parallel.filter(all, cell => area.holds(Place.at(grid.centre_of(cell)))),
+    target,
+    runs_off_map: not area.stays_within(grid.north_east_corner()),
+  }
 }
 
 // Both counts are of the study area's cells.
