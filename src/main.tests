@@ -1311,3 +1311,21 @@ test "with no warning, a map that's larger on every side has no more of the stud
       or count_after("Study area", printed) == count_after("Study area", whole)
   })
 }
+
+const repeated_edge_message = "--area goes from one corner straight to another more than once"
+
+test "an outline that's pasted twice is refused, however it's spelled" with scenarios {
+  once = "1000,1000 4000,1000 4000,3000 3000,3000"
+  again = each(once, "1000.0,1000 4000,1000.0 4000.0,3000 3000,3000.0")
+  command = "{three_masts} --grid 200x150 --target 75 --show-area"
+  with_tool(() => {
+    expect run_command("{command} --area '{once} {again}' -o map.ppm") == CommandResult {
+      exit_code: 2,
+      stderr: "fixmap: {repeated_edge_message} in the same direction (see --help)\n",
+    }
+
+    expect read_file_bytes("map.ppm") is none
+    expect run_command("{command} --area '{once}' -o map.ppm").stdout
+      .ends_with("4,159 of 6,440 (64.6%) within 75 m\n")
+  })
+}
