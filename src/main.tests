@@ -1329,3 +1329,61 @@ test "an outline that's pasted twice is refused, however it's spelled" with scen
       .ends_with("4,159 of 6,440 (64.6%) within 75 m\n")
   })
 }
+
+// A walk visits five spots, so it often stays put, turns back or takes a step again. Each spot is a
+// cell's centre, or a micrometre from the first, and has two spellings that round to it.
+type Spot = Int where 0 <= it <= 4
+type Walk = List<(Spot, Bool)> where 3 <= it.size <= 8
+
+table spelling_of(spot: Spot, is_plain: Bool) -> Str {
+  0 | true  => "250,250"
+  0 | false => "250.0000004,2.5e2"
+  1 | true  => "250,250.000001"
+  1 | false => "250.0,250.0000006"
+  2 | true  => "1250,250"
+  2 | false => "1249.9999996,+250"
+  3 | true  => "1250,750"
+  3 | false => "1.25e3,750.00"
+  4 | true  => "250,750"
+  4 | false => "250,749.9999999"
+}
+
+// Compares every two steps, including the one back to the start.
+fn takes_a_step_twice(stops: [Int]) -> Bool {
+  closed = stops + [stops[0]]
+  for later in 0..stops.size {
+    for earlier in 0..later {
+      is_same = closed[earlier..earlier + 2] == closed[later..later + 2]
+      if is_same and closed[later] != closed[later + 1] { return true }
+    }
+  }
+
+  false
+}
+
+test "an outline is refused just when it takes a step twice in the same direction" (walk: Walk)
+    with scenarios {
+  outline = walk.map(((spot, is_plain)) => spelling_of(spot, is_plain)).join(" ")
+  area = "--target 75 --area '{outline}'"
+  with_tool(() => {
+    if takes_a_step_twice(walk.map(((spot, _)) => Int(spot))) {
+      check_refusal(area, repeated_edge_message)
+    } else if walk.all(((spot, _)) => spot == 1) {
+      check_refusal(area, "--area doesn't hold")
+    } else {
+      expect run_command("{two_masts} --grid 3x2 --cell-size 500 {area} -o map.ppm").exit_code == 0
+    }
+  })
+}
+
+test "any outline is refused if it's pasted again, unless it's all one spot" (
+  walk: Walk,
+  is_closed: Bool,
+  more_copies: Small,
+) with scenarios {
+  var corners = walk.map(((spot, is_plain)) => spelling_of(spot, is_plain))
+  if is_closed { corners.push(corners[0]) }
+  if walk.all(((spot, _)) => spot == walk[0].0) { return }
+  pasted = "{corners.join(" ")} ".repeat(1 + more_copies)
+  with_tool(() => check_refusal("--target 75 --area '{pasted}'", repeated_edge_message))
+}
