@@ -60,7 +60,7 @@
 - The map's border is taken to the nearest micrometre too, and then compared with the corners. One
   that's outside gets the warning even if a larger map would add no cell to the area.
 - An outline may repeat a corner, or enclose nothing. The cells on it still belong, even on an edge
-  that's drawn twice.
+  that's drawn out and back.
 - A pixel is on the study area's line if its centre is at most one pixel from an edge. That's judged
   exactly, from the corners in micrometres and the cell size as a decimal. So an edge that runs
   along pixels' centres is three pixels wide, and one that's just off the map can still show.

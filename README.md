@@ -31,6 +31,12 @@ outline needs three or more corners, closes itself, and may be concave or leave 
 belongs if its centre is inside or exactly on it, by the even-odd rule if it crosses itself. An area
 that holds no cell is refused. The picture, legend and summary still cover the whole map.
 
+An outline is refused if it goes from one corner straight to another more than once in the same
+direction, as one that's pasted twice does. That counts the closing edge, and compares corners to the
+nearest micrometre. You can still end on your first corner, or join two plots by going out and back
+along an edge. **No other overlap is noticed.** Ground that's enclosed twice in some other way, such
+as by a copy that's reversed or slightly moved, is left out by the even-odd rule.
+
 If any corner is outside the map, a line under "On target" says that the area runs off the map, and
 that only the part on the map is scored. Sites are chosen by that part too. A corner on the map's
 border, to the nearest micrometre, isn't outside.

@@ -43,3 +43,10 @@ pub fn Area.holds(self, place: Place) -> Bool {
 pub fn Area.stays_within(self, north_east: Place) -> Bool {
   @edges.all(edge => 0 <= edge.start.x <= north_east.x and 0 <= edge.start.y <= north_east.y)
 }
+
+// Whether the outline goes from one corner straight to another more than once, in the same
+// direction. By the even-odd rule, the second time would cancel the first.
+pub fn Area.repeats_an_edge(self) -> Bool {
+  steps = @edges.filter(edge => edge.start != edge.end)
+  Set.of(steps).size < steps.size
+}

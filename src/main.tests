@@ -1092,6 +1092,11 @@ test "--show-area only adds teal and a line of the legend, and hides no cell" (
   command = "{plan.command()} --target 20 --area '50,50 150,50 {outline}' {choice}"
   (width, height) = (plan.columns * plan.zoom, plan.rows * plan.zoom)
   with_tool(() => {
+    if takes_a_step_twice([(1, 1), (3, 1)] + corners) {
+      expect run_command("{command} --show-area").stderr.contains(repeated_edge_message)
+      return
+    }
+
     var expected = run_command(command).stdout.lines().map(line => "{line}")
     plain = saved_pixels(width, height)
     expected.insert(13, teal_line)
@@ -1349,7 +1354,7 @@ table spelling_of(spot: Spot, is_plain: Bool) -> Str {
 }
 
 // Compares every two steps, including the one back to the start.
-fn takes_a_step_twice(stops: [Int]) -> Bool {
+fn takes_a_step_twice<T: Equal + Copy>(stops: [T]) -> Bool {
   closed = stops + [stops[0]]
   for later in 0..stops.size {
     for earlier in 0..later {
@@ -1366,7 +1371,7 @@ test "an outline is refused just when it takes a step twice in the same directio
   outline = walk.map(((spot, is_plain)) => spelling_of(spot, is_plain)).join(" ")
   area = "--target 75 --area '{outline}'"
   with_tool(() => {
-    if takes_a_step_twice(walk.map(((spot, _)) => Int(spot))) {
+    if takes_a_step_twice(walk.map(((spot, _)) => spot)) {
       check_refusal(area, repeated_edge_message)
     } else if walk.all(((spot, _)) => spot == 1) {
       check_refusal(area, "--area doesn't hold")

@@ -38,7 +38,9 @@ pub data Options {
     (choose else 0) <= candidates.size, "--choose is more than the number of --candidate sites",
     are_apart(candidates.map(position => position.tower)),
     "--candidate is on the same spot as another",
-    not any_shares_spot(candidates, towers), "--candidate is on the same spot as a tower"
+    not any_shares_spot(candidates, towers), "--candidate is on the same spot as a tower",
+    not (area is some(outline) and outline.area().repeats_an_edge()),
+    "--area goes from one corner straight to another more than once in the same direction"
 
 // std/cli's `reject_repeats` lets a flag be repeated, so this counts the only one. Like std/cli, it
 // stops at a request for help. None of these words can be a value, since they start with a dash.
