@@ -64,6 +64,28 @@ shift 3
 cmp chosen.ppm given.ppm
 head -n "$(wc -l < given.txt)" chosen.txt | cmp - given.txt
 
+# A file that can't be made is noticed at once, although the work would take minutes.
+long_run="-t 2500,1900 --range 9000 --bearing-error 2 --grid 1000x750 --cell-size 5 --target 40
+  $candidates --choose 10"
+mkdir maps maps/folder
+mkfifo maps/pipe
+echo 'an earlier map' > maps/old.ppm
+check_maps_untouched() {
+  [ "$(ls -A maps maps/folder | xargs)" = 'maps: folder old.ppm pipe maps/folder:' ] \
+    && [ "$(cat maps/old.ppm)" = 'an earlier map' ] || fail "$1 changed the files"
+}
+check_unsaved() {
+  status=0
+  timeout 10 "$PROGRAM" $long_run -o "$1" > out 2> err || status=$?
+  [ $status -eq 1 ] && [ ! -s out ] || fail "saving to $1 exited with $status"
+  grep -qF "fixmap: \"$1\": $2" err || fail "saving to $1 said $(cat err)"
+  check_maps_untouched "saving to $1"
+}
+check_unsaved maps/missing/map.ppm 'no such file or folder'
+check_unsaved maps/old.ppm/map.ppm "it isn't a folder"
+check_unsaved maps/folder "it's a folder"
+check_unsaved maps/pipe "it's a pipe"
+
 # The picture can't share standard output with the legend.
 if "$PROGRAM" $layout --grid 2x2 -o /dev/stdout > mixed 2> err; then fail "it wrote to stdout"; fi
 [ ! -s mixed ] || fail "it printed part of a map"
