@@ -19,6 +19,12 @@ fn main() -> u8 {
   claim if result == 2 { io.save_with never called }
   claim before io.save_with { cli.read returned _ }
 
+  // No work is done until a save has been tried. That one is over by then, and the next only begins
+  // when the bytes are ready, so a run that's stopped as it works leaves nothing behind.
+  claim before ranking.rank { io.save_with returned _ or io.save_with failed _ }
+  claim before Survey.new { io.save_with returned _ or io.save_with failed _ }
+  claim before io.save_with { io.save_with never called or ppm.encode returned _ }
+
   // The towers that are marked, and the layout that's described, are the ones that were surveyed.
   claim before picture.draw(drawn, marked, _, _, _) {
     last Survey.new(surveyed, _) returned made

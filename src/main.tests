@@ -1,5 +1,6 @@
 // These tests run the real main on a simulated machine.
 import codec
+import file_details
 import extra/perlin
 import server/scenarios { CommandResult, check_all_or_nothing, read_file_bytes, run_command }
 
@@ -246,6 +247,52 @@ test "a map that can't be saved exits with 1" with scenarios {
       exit_code: 1,
       stderr: "fixmap: \"missing/map.ppm\": no such file or folder\n",
     }
+  })
+}
+
+fn file_names() -> List<Text> {
+  scenarios.main_host().edit_disk(disk => disk.files.keys().sorted())
+}
+
+table BadOut     | path: Str         | reason: Str {
+  missing_folder | "missing/map.ppm" | "no such file or folder"
+  below_a_file   | "old.ppm/map.ppm" | "it isn't a folder"
+  folder         | "locked"          | "it's a folder"
+  locked_folder  | "locked/map.ppm"  | "access is denied"
+  read_only_file | "old.ppm"         | "access is denied"
+}
+
+test "a file that can't be made exits with 1, or 2 if an option is wrong, and adds none"
+    with scenarios {
+  out = each(BadOut.all)
+  with_tool(() => {
+    scenarios.main_host().run_function(() => {
+      file_details.make_folder("locked", 0o555)
+      file_details.chmod("old.ppm", 0o444)
+    })
+
+    names = file_names()
+    for more in ["", "--target 75 --candidate 1,1 --candidate 299,1 --choose 1"] {
+      expect run_command("{layout} {more} -o {out.path}")
+        == CommandResult { exit_code: 1, stderr: "fixmap: \"{out.path}\": {out.reason}\n" }
+    }
+
+    for wrong in ["--zoom 0", "--seed 1 --seed 2", "--target 75 --area '0,0 9,0 0,9'"] {
+      expect run_command("{layout} {wrong} -o {out.path}").exit_code == 2
+    }
+
+    expect file_names() == names and scenarios.read_file("old.ppm") == "an earlier map"
+  })
+}
+
+test "a disk that fills up during the save exits with 1, and keeps the old map" with scenarios {
+  name = each("old.ppm", "new.ppm")
+  with_tool(() => {
+    scenarios.main_host().edit_disk(disk => disk.free_bytes = 100)
+    names = file_names()
+    ran = run_command("{layout} -o {name}")
+    expect ran == CommandResult { exit_code: 1, stderr: "fixmap: \"{name}\": the disk is full\n" }
+    expect file_names() == names and scenarios.read_file("old.ppm") == "an earlier map"
   })
 }
 

@@ -86,6 +86,16 @@ check_unsaved maps/old.ppm/map.ppm "it isn't a folder"
 check_unsaved maps/folder "it's a folder"
 check_unsaved maps/pipe "it's a pipe"
 
+# A run that's stopped as it works leaves nothing behind.
+for signal in INT TERM KILL; do
+  for name in old new; do
+    if timeout -s $signal -k 5 0.5 "$PROGRAM" $long_run -o maps/$name.ppm > out 2> err; then
+      fail "the long run ended before SIG$signal"
+    fi
+    check_maps_untouched "SIG$signal"
+  done
+done
+
 # The picture can't share standard output with the legend.
 if "$PROGRAM" $layout --grid 2x2 -o /dev/stdout > mixed 2> err; then fail "it wrote to stdout"; fi
 [ ! -s mixed ] || fail "it printed part of a map"
