@@ -7,6 +7,10 @@
   at zoom 2 or beside a tower, and **isn't drawn at all at zoom 1**, where a cell is one pixel.
 - **If not, should the legend say so at zoom 1,** as it does for towers? For now it has "A teal line
   is the edge of the study area." at every zoom, as asked.
+- **May the check of `--out` make a file for an instant?** It begins a real save and gives it up,
+  since only that finds what a save would without looking at other files. So an empty hidden file is
+  beside `--out` for a moment, typically under a millisecond. A run that's killed just then leaves it
+  there, against rule 9, until the next run with that `--out` removes it.
 
 ## Rules that must always hold
 1. A cell is hatched exactly when fewer than two towers reach it, or its best crossing angle, in
@@ -19,7 +23,8 @@
 6. The legend counts every cell once, under the colour that it has on the map.
 7. Adding a tower never hatches a cell, or raises its error.
 8. No value that I give on the command line is silently dropped in favour of another.
-9. A refused command leaves my files as they were.
+9. A run that's refused, can't save its map, or is stopped before writing it, leaves my files as they
+   were and adds none.
 10. No other choice of N candidates puts more of the study area on target than the one that's ranked
     first.
 11. The saved map, legend and summary are byte for byte those that I get by giving the chosen sites
@@ -55,6 +60,8 @@
 - `--out` replaces a file without asking. It can't be a pipe or `/dev/stdout`. If standard
   output is redirected to the same file, the map is saved and the legend is lost without a warning.
   That isn't refused, and the program is to get no more access in order to notice it.
+- A failure that only shows while writing, such as a full disk or a folder that was removed during
+  the run, is reported after the work, and no legend or ranking is printed.
 - An area's corners are taken to the nearest micrometre, as the cells' centres are. Any run of
   whitespace separates two corners, so there can be none after a comma.
 - The map's border is taken to the nearest micrometre too, and then compared with the corners. One

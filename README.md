@@ -19,7 +19,8 @@ towers reach a cell, and blue that no two bearings cross at a safe angle. Dots a
 `--zoom 1` towers aren't marked, and the legend says so.
 
 It exits with 2 for a wrong or repeated option, with 1 if the map or the legend can't be written,
-and with 102 if the map doesn't fit in memory.
+and with 102 if the map doesn't fit in memory. If the file can't be made, as when its folder is
+missing, it says so before it chooses sites or works out any error. A wrong option is reported first.
 
 ## Scoring a layout
 `--target METRES` is the largest error that your study can accept. It adds three lines to the
@@ -134,6 +135,9 @@ Choosing:
 
 Refusals:
 - A refused command, which exits with 2, touches no file. Which commands are refused is only tested.
+- No site is chosen, and no cell's error is worked out, until a trial save has passed. The real save
+  doesn't begin until the map's bytes are ready. That the trial notices a file that can't be made,
+  and leaves nothing behind, is only tested.
 
 ## What's checked as it runs
 No crossing angle or error is NaN, and no error is negative. Either would stop the run, with no map
@@ -161,3 +165,4 @@ saved. That no option can cause one is only tested, at the ends of every range.
 - With a tower on the map, the legend describes a tower's dot exactly when the picture has one.
 - Options are read and refused as described, including a repeat of each one in any spelling, and a
   failed run never leaves half a map.
+- A run that can't save its map, or is stopped as it works, changes no file and adds none.

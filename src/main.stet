@@ -8,6 +8,16 @@ import ./ranking
 import ./report
 import ./survey { Survey }
 
+// Ends a trial save before it writes anything.
+type Abandoned {}
+
+// Fails as a save would if the file can't be made, and leaves the file as it is.
+fn check_can_save(out: Path) {
+  claim io.save_with returned _ or io.save_with failed _
+
+  io.save_with(out, fill: _ => fail Abandoned {}) catch Abandoned(_) {}
+}
+
 fn main() -> u8 {
   // So that a run can be repeated, nothing here may draw on anything but the command line.
   claim never uses Clock except [io.save_with]
@@ -19,10 +29,10 @@ fn main() -> u8 {
   claim if result == 2 { io.save_with never called }
   claim before io.save_with { cli.read returned _ }
 
-  // No work is done until a save has been tried. That one is over by then, and the next only begins
-  // when the bytes are ready, so a run that's stopped as it works leaves nothing behind.
-  claim before ranking.rank { io.save_with returned _ or io.save_with failed _ }
-  claim before Survey.new { io.save_with returned _ or io.save_with failed _ }
+  // No work is done for a file that can't be made. The trial save is over by then, and the real one
+  // only begins when the bytes are ready, so a run that's stopped as it works adds no file.
+  claim before ranking.rank { check_can_save returned _ }
+  claim before Survey.new { check_can_save returned _ }
   claim before io.save_with { io.save_with never called or ppm.encode returned _ }
 
   // The towers that are marked, and the layout that's described, are the ones that were surveyed.
@@ -81,6 +91,9 @@ fn main() -> u8 {
     return cli.report(cli.invalid("fixmap", "--area doesn't hold the centre of any cell"))
   }
 
+  // This comes after every refusal, so that a wrong option exits with 2 whatever --out is.
+  check_can_save(given.out.path()) catch e { return io.report(1, "fixmap: {e}") }
+
   choices = given.rank_choices(study)
   site = if choices.first() is some(best) {
     given.site().joined_by(best.sites)
@@ -91,10 +104,10 @@ fn main() -> u8 {
   bands = given.bands()
   map = Survey(site, given.map_grid())
   line = given.area_line()
-  image = picture.draw(map, site.towers, bands, given.zoom, line)
+  bytes = ppm.encode(picture.draw(map, site.towers, bands, given.zoom, line))
 
   // Unlike io.save, this refuses /dev/stdout, where the legend would run on from the pixels.
-  io.save_with(given.out.path(), fill: add => add(ppm.encode(image))) catch e {
+  io.save_with(given.out.path(), fill: add => add(bytes)) catch e {
     return io.report(1, "fixmap: {e}")
   }
 

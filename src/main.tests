@@ -250,6 +250,16 @@ test "a map that can't be saved exits with 1" with scenarios {
   })
 }
 
+test "a missing folder is reported without first choosing 10 of 20 on a fine grid" with scenarios {
+  sites = List.filled_by(20, at => "{(at + 1) * 1777 % 5000},{(at + 1) * (at + 1) * 613 % 3750}")
+  offered = given_as("--candidate", sites.map(site => site[..]))
+  valley = "-t 2500,1900 --range 9000 --bearing-error 2 --grid 1000x750 --cell-size 5 --target 40"
+  with_tool(() => {
+    ran = run_command("{valley} {offered} --choose 10 -o missing/map.ppm")
+    expect ran.exit_code == 1 and ran.stdout == "" and ran.stderr.contains("no such file or folder")
+  })
+}
+
 fn file_names() -> List<Text> {
   scenarios.main_host().edit_disk(disk => disk.files.keys().sorted())
 }
