@@ -1449,3 +1449,44 @@ test "any outline is refused if it's pasted again, unless it's all one spot" (
   pasted = "{corners.join(" ")} ".repeat(1 + more_copies)
   with_tool(() => check_refusal("--target 75 --area '{pasted}'", repeated_edge_message))
 }
+
+const undrawn_report = """
+  Colour       Expected error                    Cells  Share
+  #fffacd      up to 25 m                            0   0.0%
+  #fee696      up to 50 m                            0   0.0%
+  #fdc869      up to 75 m                            0   0.0%
+  #faa24b      up to 100 m                           4  26.7%
+  #f0783a      up to 125 m                           2  13.3%
+  #dc4c32      up to 150 m                           4  26.7%
+  #b82a30      up to 175 m                           2  13.3%
+  #88142e      up to 200 m                           2  13.3%
+  #480828      over 200 m                            0   0.0%
+  #3c6096 \\\\\\  best crossing below 30.0 degrees      0   0.0%
+  #aaaaaa ///  fewer than two towers reach           1   6.7%
+  Towers aren't marked at zoom 1.
+  The study area isn't drawn at zoom 1.
+
+  Map           5 x 3 cells of 500 m
+  Towers        2, with a range of 3600 m
+  Usable        14 of 15 (93.3%)
+  Best error    85.7 m at 250,250
+  Median error  129.7 m
+  Worst error   189.7 m at 2250,750
+
+  Study area    8 of 15 cells
+  Usable in it  8 of 8 (100.0%)
+  On target     4 of 8 (50.0%) within 125 m
+
+  """
+
+test "the legend says that the study area isn't drawn at zoom 1" with scenarios {
+  with_tool(() => {
+    // These two plots are joined by going out and back along an edge.
+    west = "900,100 900,900 100,900 100,100 900,100"
+    east = "1600,100 2400,100 2400,900 1600,900 1600,100"
+    command = "{southern_masts} {flat_valley} --zoom 1 --area '{west} {east}'"
+    expect run_command("{command} --show-area -o map.ppm")
+      == CommandResult { stdout: undrawn_report }
+    expect not saved_pixels(5, 3).has("00a8a0")
+  })
+}
