@@ -957,6 +957,7 @@ test "a choice gives the same map and counts as its sites do by -t" (
 }
 
 const teal_line = "A teal line is the edge of the study area."
+const undrawn_line = "The study area isn't drawn at zoom 1."
 
 // Returns the saved map's pixels, each as six hex digits.
 fn saved_pixels(width: Int, height: Int) -> List<Text> {
@@ -1156,7 +1157,7 @@ test "--show-area only adds teal and a line of the legend, and hides no cell" (
 
     var expected = run_command(command).stdout.lines().map(line => "{line}")
     plain = saved_pixels(width, height)
-    expected.insert(13, teal_line)
+    expected.insert(13, if plan.zoom == 1 { undrawn_line } else { teal_line })
     expect run_command("{command} --show-area")
       == CommandResult { stdout: "{expected.join("\n")}\n" }
 
@@ -1488,5 +1489,21 @@ test "the legend says that the study area isn't drawn at zoom 1" with scenarios 
     expect run_command("{command} --show-area -o map.ppm")
       == CommandResult { stdout: undrawn_report }
     expect not saved_pixels(5, 3).has("00a8a0")
+  })
+}
+
+test "the legend describes a teal line just when an outline on the map has one" (
+  corner: (TwentyMetres, TwentyMetres),
+  zoom: SmallZoom,
+  is_shown: Bool,
+) with scenarios {
+  area = "--target 75 --area '5,5 15,5 {corner.0},{corner.1}'"
+  flag = if is_shown { "--show-area" } else { "" }
+  rest = "--range 15 --bearing-error 2 --grid 2x2 --cell-size 10 --zoom {zoom} -o map.ppm"
+  with_tool(() => {
+    printed = run_command("{area} {flag} {rest}").stdout
+    has_teal = saved_pixels(2 * zoom, 2 * zoom).has("00a8a0")
+    expect printed.contains(teal_line) == has_teal
+    expect printed.contains(undrawn_line) == (is_shown and not has_teal)
   })
 }
