@@ -1,12 +1,6 @@
 # Notes
 
 ## Open questions
-- **May the study area's line hide a whole cell?** It's meant to be about two pixels wide whatever
-  the zoom, but at a small zoom that covers whole cells, against rules 3 and 6. The rules win for
-  now: a cell that would be hidden keeps its top left pixel. So the line can have pinholes, mostly
-  at zoom 2 or beside a tower, and **isn't drawn at all at zoom 1**, where a cell is one pixel.
-- **If not, should the legend say so at zoom 1,** as it does for towers? For now it has "A teal line
-  is the edge of the study area." at every zoom, as asked.
 - **May the check of `--out` make a file for an instant?** It begins a real save and gives it up,
   since only that finds what a save would without looking at other files. So an empty hidden file is
   beside `--out` for a moment, typically under a millisecond. A run that's killed just then leaves it
@@ -30,7 +24,8 @@
 11. The saved map, legend and summary are byte for byte those that I get by giving the chosen sites
     with `-t`. Each rank's counts are those that its sites get by `-t`, with the same target and
     area.
-12. `--show-area` changes no pixel that's off the line, and no count, error or rank.
+12. `--show-area` changes no pixel that's off the line, and no count, error or rank. Its line never
+    hides a whole cell.
 13. I'm told whenever a corner of my study area is off the map, and only then.
 
 ## Other rules
@@ -57,6 +52,8 @@
   The help is printed, and no map is made.
 - At `--zoom 1`, the legend says "Towers aren't marked at zoom 1." At any other zoom it describes a
   tower's mark. Neither depends on how many towers there are, or where they stand.
+- With `--show-area`, the legend says "The study area isn't drawn at zoom 1." At any other zoom it
+  describes the teal line, even if the whole outline is off the map.
 - `--out` replaces a file without asking. It can't be a pipe or `/dev/stdout`. If standard
   output is redirected to the same file, the map is saved and the legend is lost without a warning.
   That isn't refused, and the program is to get no more access in order to notice it.

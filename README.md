@@ -45,7 +45,8 @@ border, to the nearest micrometre, isn't outside.
 `--show-area` draws that outline as a teal line, about two pixels wide, and adds it to the legend.
 It needs `--area`. The line goes over the cells and under the towers, and is cut off where it leaves
 the map. It never hides a whole cell: one that would be hidden keeps its top left pixel. So the line
-may have pinholes, and isn't drawn at `--zoom 1`, where a cell is one pixel.
+may have pinholes, and isn't drawn at `--zoom 1`, where a cell is one pixel. There the legend says
+that it isn't drawn.
 
 ## Choosing sites
 Give up to 20 sites where a mast could stand, each by `--candidate X,Y`, and `--choose N` picks the
@@ -162,7 +163,8 @@ saved. That no option can cause one is only tested, at the ends of every range.
 - The line has the pixels that a plain model says, with decimal cell sizes too. On small generated
   layouts, `--show-area` only turns pixels teal and adds its line to the legend.
 - Choosing 10 of 20 on a 200x150 grid takes under a minute.
-- With a tower on the map, the legend describes a tower's dot exactly when the picture has one.
+- With a tower on the map, the legend describes a tower's dot exactly when the picture has one. So
+  it does the teal line, for an outline that's on the map and clear of the towers.
 - Options are read and refused as described, including a repeat of each one in any spelling, and a
   failed run never leaves half a map.
 - A run that can't save its map, or is stopped as it works, changes no file and adds none.

@@ -85,8 +85,8 @@ fn tower_colour_at(places: [Vec2<F64>], x: Size, y: Size) -> Colour? {
 // A tower's mark leaves this pixel of each cell alone, so that it never hides a whole cell.
 fn is_cell_corner(x: Size, y: Size, zoom: Zoom) -> Bool { x % zoom == 0 and y % zoom == 0 }
 
-// At zoom 1, every pixel is a cell's corner, which leaves none for a mark.
-pub fn marks_towers(zoom: Zoom) -> Bool { zoom > 1 }
+// At zoom 1, every pixel is a cell's corner, which leaves none for a mark or the line.
+pub fn has_spare_pixels(zoom: Zoom) -> Bool { zoom > 1 }
 
 // Whether a tower stands within `radius` pixels of the centre of the pixel at (x, y).
 spec fn has_tower_within(

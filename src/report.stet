@@ -4,7 +4,7 @@ import unicode
 import vectors { Vec2 }
 import ./fix { Crossing, Quality }
 import ./palette { Bands, Shade, band_count, shades }
-import ./picture { Zoom, marks_towers, out_of_reach_hatch, shows, unsafe_crossing_hatch }
+import ./picture { Zoom, has_spare_pixels, out_of_reach_hatch, shows, unsafe_crossing_hatch }
 import ./ppm { Colour }
 import ./ranking { Choice }
 import ./site { Site }
@@ -130,13 +130,18 @@ fn located(map: Survey, place: CellError) -> Text {
 }
 
 fn tower_line(zoom: Zoom) -> Text {
-  if not marks_towers(zoom) { return "Towers aren't marked at zoom {zoom}." }
+  if not has_spare_pixels(zoom) { return "Towers aren't marked at zoom {zoom}." }
   "A white dot in a black ring is a tower."
 }
 
+fn area_line(zoom: Zoom) -> Text {
+  if not has_spare_pixels(zoom) { return "The study area isn't drawn at zoom {zoom}." }
+  "A teal line is the edge of the study area."
+}
+
 pub fn describe(map: Survey, site: Site, bands: Bands, zoom: Zoom, shows_area: Bool) -> Text {
-  area_line = if shows_area { "A teal line is the edge of the study area.\n" } else { "" }
-  "{legend(map, site, bands)}{tower_line(zoom)}\n{area_line}\n{summary(map, site)}"
+  area_key = if shows_area { "{area_line(zoom)}\n" } else { "" }
+  "{legend(map, site, bands)}{tower_line(zoom)}\n{area_key}\n{summary(map, site)}"
 }
 
 pub fn describe_study(map: Survey, study: Study) -> Text {
