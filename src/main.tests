@@ -1507,3 +1507,29 @@ test "the legend describes a teal line just when an outline on the map has one" 
     expect printed.contains(undrawn_line) == (is_shown and not has_teal)
   })
 }
+
+const grid_refusal = CommandResult {
+  exit_code: 2,
+  stderr: "fixmap: --grid can have at most 25,000,000 cells (see --help)\n",
+}
+
+const zoom_refusal = CommandResult {
+  exit_code: 2,
+  stderr: "fixmap: --zoom would make a picture of more than 400,000,000 pixels (see --help)\n",
+}
+
+test "a grid or a picture that's too large is refused, with its limit" with scenarios {
+  (size, refusal) = each(
+    ("--grid 1000000x1000000", grid_refusal),
+    ("--grid 5001x5000 --cell-size 1 --zoom 1", grid_refusal),
+    ("--grid 5000x5001 --zoom 5", grid_refusal),
+    ("--grid 1000000x1000000 --zoom 1000 --target 75", grid_refusal),
+    ("--grid 200x150 --zoom 116", zoom_refusal),
+    ("--grid 5000x5000 --zoom 5", zoom_refusal),
+  )
+
+  with_tool(() => {
+    expect run_command("{three_masts} {size} -o map.ppm") == refusal
+    expect read_file_bytes("map.ppm") is none
+  })
+}
