@@ -1,12 +1,18 @@
 // fixmap: maps the expected error of radio fixes from a layout of towers.
 import cli
 import io
+import ./boundary
 import ./options { Options }
 import ./picture
 import ./ppm
 import ./ranking
 import ./report
-import ./survey { Survey }
+import ./study { Study }
+import ./survey { Grid, Survey }
+
+spec fn has_few_enough_pixels(grid: Grid, zoom: Int) -> Bool {
+  (grid.columns * zoom) * (grid.rows * zoom) <= 400_000_000
+}
 
 // Ends a trial save before it writes anything.
 type Abandoned {}
@@ -28,6 +34,12 @@ fn main() -> u8 {
   // A refused command leaves every file as it was.
   claim if result == 2 { io.save_with never called }
   claim before io.save_with { cli.read returned _ }
+
+  // Nothing is made for more cells or pixels than README.md allows.
+  claim before Study.new(grid, _, _) { grid.columns * grid.rows <= 25_000_000 }
+  claim before Survey.new(_, grid) { grid.columns * grid.rows <= 25_000_000 }
+  claim before boundary.line_around(_, grid, zoom) { has_few_enough_pixels(grid, zoom) }
+  claim before picture.draw(drawn, _, _, zoom, _) { has_few_enough_pixels(drawn.grid, zoom) }
 
   // No work is done for a file that can't be made. The trial save is over by then, and the real one
   // only begins when the bytes are ready, so a run that's stopped as it works adds no file.

@@ -1533,3 +1533,28 @@ test "a grid or a picture that's too large is refused, with its limit" with scen
     expect read_file_bytes("map.ppm") is none
   })
 }
+
+// The sizes are drawn at each limit, or a row past it. One that's allowed gets as far as the
+// missing folder, so no large map is made.
+type Columns = Int where 26 <= it <= 1_000_000
+type AnyZoom = Int where 1 <= it <= 1000
+
+test "a size is refused just when it's over a limit" (
+  columns: Columns,
+  zoom: AnyZoom,
+  is_near_pixel_limit: Bool,
+  has_extra_row: Bool,
+) with scenarios {
+  most_cells = if is_near_pixel_limit { 400_000_000 / (zoom * zoom) } else { 25_000_000 }
+  rows = (most_cells / columns + Int(has_extra_row)).clamp(1, 1_000_000)
+  with_tool(() => {
+    ran = run_command("{three_masts} --grid {columns}x{rows} --zoom {zoom} -o missing/map.ppm")
+    if columns * rows > 25_000_000 {
+      expect ran == grid_refusal
+    } else if (columns * zoom) * (rows * zoom) > 400_000_000 {
+      expect ran == zoom_refusal
+    } else {
+      expect ran.exit_code == 1 and ran.stderr.contains("no such file or folder")
+    }
+  })
+}
