@@ -79,4 +79,4 @@
 - If a command has several mistakes, the refusal names just one.
 - To keep the arithmetic in range, coordinates are within 1e9 m of the origin, lengths are from
   0.001 to 1e9 m, a grid's side has at most 1,000,000 cells, and `--zoom` is at most 1,000.
-- The picture is made in memory. If it doesn't fit, the run stops and saves no map.
+- A size that's over both the limit on cells and the one on pixels is refused for its `--grid`.

@@ -18,9 +18,14 @@ North is up. Cells run from pale yellow to dark red as the error grows, in eight
 towers reach a cell, and blue that no two bearings cross at a safe angle. Dots are towers. At
 `--zoom 1` towers aren't marked, and the legend says so.
 
-It exits with 2 for a wrong or repeated option, with 1 if the map or the legend can't be written,
-and with 102 if the map doesn't fit in memory. If the file can't be made, as when its folder is
-missing, it says so before it chooses sites or works out any error. A wrong option is reported first.
+A grid can have at most 25,000,000 cells, and a picture at most 400,000,000 pixels, which is the
+cells times the square of `--zoom`. 5000x5000 cells at zoom 4 is exactly at both limits. That map is
+a 1.2 GB file, and needs about 2.7 GB of memory, or 3.3 GB with `--target` and `--show-area`. On a
+machine with less, the run may crash or be killed by the system.
+
+It exits with 2 for a wrong or repeated option, or a size over those limits, and with 1 if the map
+or the legend can't be written. If the file can't be made, as when its folder is missing, it says so
+before it chooses sites or works out any error. A wrong option is reported first.
 
 ## Scoring a layout
 `--target METRES` is the largest error that your study can accept. It adds three lines to the
@@ -136,6 +141,8 @@ Choosing:
 
 Refusals:
 - A refused command, which exits with 2, touches no file. Which commands are refused is only tested.
+- No run surveys more than 25,000,000 cells, or draws more than 400,000,000 pixels. That a size at
+  those limits is accepted is only tested.
 - No site is chosen, and no cell's error is worked out, until a trial save has passed. The real save
   doesn't begin until the map's bytes are ready. That the trial notices a file that can't be made,
   and leaves nothing behind, is only tested.

@@ -16,7 +16,7 @@ pub data Options {
   towers: List<Position>,      // where a tower stands; give this once for each
   range: Length,               // how far a tower can hear a collar
   bearing_error: Degrees,      // the standard deviation of a bearing
-  grid: GridSize,              // how many cells the map has
+  grid: GridSize,              // how many cells the map has, up to 25,000,000
   cell_size: Length = 25.0,    // the side of a cell
   min_angle: MinAngle = 30.0,  // the smallest safe crossing angle, to a tenth
   max_bias: Degrees = 3.0,     // the most that the hills bend a bearing
@@ -40,7 +40,10 @@ pub data Options {
     "--candidate is on the same spot as another",
     not any_shares_spot(candidates, towers), "--candidate is on the same spot as a tower",
     not (area is some(outline) and outline.area().repeats_an_edge()),
-    "--area goes from one corner straight to another more than once in the same direction"
+    "--area goes from one corner straight to another more than once in the same direction",
+    grid.cells() <= max_cells, "--grid can have at most 25,000,000 cells",
+    grid.cells() * zoom * zoom <= max_pixels,
+    "--zoom would make a picture of more than 400,000,000 pixels"
 
 // std/cli's `reject_repeats` lets a flag be repeated, so this counts the only one. Like std/cli, it
 // stops at a request for help. None of these words can be a value, since they start with a dash.
@@ -49,6 +52,8 @@ pub fn repeats_show_area(arguments: [Setting]) -> Bool {
   arguments[..help else arguments.size].count(word => word == "--show-area") > 1
 }
 
+const max_cells = 25_000_000
+const max_pixels = 400_000_000
 const max_candidates = 20
 
 pub type Candidates = List<Position>
@@ -114,6 +119,8 @@ pub Outline is FromText {
 }
 
 pub data GridSize { columns: Side, rows: Side }
+
+fn GridSize.cells(self) -> Int { @columns * @rows }
 
 pub GridSize is Shown {
   fn text(self) -> Text { "{@columns}x{@rows}" }
