@@ -1330,7 +1330,12 @@ test "the warning is printed just when a corner is off the map, to the nearest m
   cell: CellMicrometres,
   is_choosing: Bool,
 ) with scenarios {
-  var outline = corners.map(((x, y)) => "{x.along(columns * cell)},{y.along(rows * cell)}")
+  // Each drawn corner is followed by one of its own on the map, so that no edge is repeated.
+  var outline = List<Text>()
+  for at, corner in corners {
+    outline.push("{corner.0.along(columns * cell)},{corner.1.along(rows * cell)}")
+    outline.push("0.0001,0.000{at + 1}")
+  }
 
   // One corner is on a cell's centre, so that the area isn't empty.
   centre = tenth_micrometres(5 * cell)
