@@ -3,8 +3,8 @@
 ## Open questions
 - **May the check of `--out` make a file for an instant?** It begins a real save and gives it up,
   since only that finds what a save would without looking at other files. So an empty hidden file is
-  beside `--out` for a moment, typically under a millisecond. A run that's killed just then leaves it
-  there, against rule 9, until the next run with that `--out` removes it.
+  beside `--out` for a moment, typically under a millisecond. A run that's killed just then leaves
+  it there, against rule 9, until the next run with that `--out` removes it.
 
 ## Rules that must always hold
 1. A cell is hatched exactly when fewer than two towers reach it, or its best crossing angle, in
@@ -17,8 +17,8 @@
 6. The legend counts every cell once, under the colour that it has on the map.
 7. Adding a tower never hatches a cell, or raises its error.
 8. No value that I give on the command line is silently dropped in favour of another.
-9. A run that's refused, can't save its map, or is stopped before writing it, leaves my files as they
-   were and adds none.
+9. A run that's refused, can't save its map, or is stopped before writing it, leaves my files as
+   they were and adds none.
 10. No other choice of N candidates puts more of the study area on target than the one that's ranked
     first.
 11. The saved map, legend and summary are byte for byte those that I get by giving the chosen sites

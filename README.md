@@ -38,16 +38,16 @@ belongs if its centre is inside or exactly on it, by the even-odd rule if it cro
 that holds no cell is refused. The picture, legend and summary still cover the whole map.
 
 An outline is refused if it goes from one corner straight to another more than once in the same
-direction, as one that's pasted twice does. That counts the closing edge, and compares corners to the
-nearest micrometre. You can still end on your first corner, or join two plots by going out and back
-along an edge. **No other overlap is noticed.** Ground that's enclosed twice in some other way, such
-as by a copy that's reversed or slightly moved, is left out by the even-odd rule.
+direction, as one that's pasted twice does. That counts the closing edge, and compares corners to
+the nearest micrometre. You can still end on your first corner, or join two plots by going out and
+back along an edge. **No other overlap is noticed.** Ground that's enclosed twice in some other way,
+such as by a copy that's reversed or slightly moved, is left out by the even-odd rule.
 
 If any corner is outside the map, a line under "On target" says that the area runs off the map, and
 that only the part on the map is scored. Sites are chosen by that part too. A corner on the map's
 border, to the nearest micrometre, isn't outside.
 
-`--show-area` draws that outline as a teal line, about two pixels wide, and adds it to the legend.
+`--show-area` draws the outline as a teal line, about two pixels wide, and adds it to the legend.
 It needs `--area`. The line goes over the cells and under the towers, and is cut off where it leaves
 the map. It never hides a whole cell: one that would be hidden keeps its top left pixel. So the line
 may have pinholes, and isn't drawn at `--zoom 1`, where a cell is one pixel. There the legend says
@@ -170,8 +170,8 @@ saved. That no option can cause one is only tested, at the ends of every range.
 - The line has the pixels that a plain model says, with decimal cell sizes too. On small generated
   layouts, `--show-area` only turns pixels teal and adds its line to the legend.
 - Choosing 10 of 20 on a 200x150 grid takes under a minute.
-- With a tower on the map, the legend describes a tower's dot exactly when the picture has one. So
-  it does the teal line, for an outline that's on the map and clear of the towers.
+- With a tower on the map, the legend describes a tower's dot exactly when the picture has one.
+- With an outline on the map and no towers, it describes a teal line exactly when there is one.
 - Options are read and refused as described, including a repeat of each one in any spelling, and a
   failed run never leaves half a map.
 - A run that can't save its map, or is stopped as it works, changes no file and adds none.

@@ -50,7 +50,7 @@ These describe the program at the time of the review. NOTES.md and README.md hav
 - with 12,000 corners, 40 towers and 20 candidates, zoom 1,000, and maps far too large for memory.
   A map that only just exceeds the memory wasn't tried.
 
-### For the owner to decide
+### Questions for the owner, since settled
 Each command also needs `-t 1500,1200 -t 3300,1300 -t 2400,2400 --range 2400 --bearing-error 2
 --target 75 --area "2000,1500 4500,1500 4500,3500 2000,3500" -o FILE`.
 1. **Should the score warn when part of the study area is off the map?** With `--grid 200x150` the
@@ -83,8 +83,8 @@ hadn't:
 - with the same content twice, and one outline inside another. A repeated tower only turns some
   grey hatching blue, and an inner outline cuts a hole.
 
-### For the owner to decide
-The last review's two questions are still open. Each command here also needs `--bearing-error 2`.
+### Questions for the owner, since settled
+The last review's two questions were still open. Each command here also needs `--bearing-error 2`.
 1. **Should an outline that's given twice be refused?** Take `-t 1500,1200 -t 3300,1300 -t 2400,2400
    --range 2400 --grid 200x150 --target 75 --show-area -o FILE`. With `--area "1000,1000 4000,1000
    4000,3000 3000,3000"`, the area has 6,440 cells and 64.6% are on target. With those corners

@@ -39,7 +39,7 @@ check_size 2 1 1000
 # A map that's exactly at the limits on cells and on pixels is made. Its 1.2 GB aren't kept.
 "$PROGRAM" $layout --grid 5000x5000 --cell-size 1 --zoom 4 --target 75 \
   --area '0,0 5000,0 5000,5000 0,5000' --show-area -o /dev/null > legend
-grep -q '^Study area  *25,000,000 of 25,000,000 cells' legend || fail "the largest map is incomplete"
+grep -q '^Study area  *25,000,000 of 25,000,000 cells' legend || fail "the largest map is wrong"
 
 # An edge from 1e9 m away runs the length of the longest sides, between two rows or columns of
 # pixels. Each cell is 2 by 2, so it would be hidden, and keeps one pixel of its four.
