@@ -25,6 +25,27 @@ fn map_with(more: Str) -> List<u8> {
   read_file_bytes("map.ppm") else panic("no map was saved")
 }
 
+// Returns each file's name and bytes.
+fn all_files() -> Map<Text, List<u8>> { scenarios.main_host().edit_disk(disk => copy disk.files) }
+
+// Runs a command that has to be refused, and returns the reason that it gives. A refusal exits with
+// 2, prints nothing else, changes no file and adds none.
+fn refusal_of(command: Str) -> Text {
+  before = all_files()
+  ran = run_command(command)
+  expect ran.exit_code == 2 and ran.stdout == ""
+  expect all_files() == before
+  ran.stderr.strip_prefix("fixmap: ")?.strip_suffix(" (see --help)\n")
+    else panic("a refusal has the wrong form: {ran.stderr}")
+}
+
+// The command has no -o, and is tried on a file that exists and on one that doesn't.
+fn check_refusal(command: Str, reason: Str) {
+  for file in ["old.ppm", "new.ppm"] { expect refusal_of("{command} -o {file}") == reason }
+}
+
+const six_cells = "-t 0,0 -t 1100,0 --range 2400 --bearing-error 2 --grid 3x2 --cell-size 500"
+
 test "the file has as many pixel bytes as its header promises" with scenarios {
   (columns, rows, zoom) = each((1, 1, 1), (10, 7, 4), (3, 11, 2))
   with_tool(() => {
@@ -59,47 +80,40 @@ test "--min-angle is read to a tenth of a degree" with scenarios {
   })
 }
 
-table Mistake     | words: Str           | message: Str {
-  lone_coordinate | "-t 5"               | "--tower must be X,Y"
-  not_a_number    | "-t nan,5"           | "--tower must be X,Y"
-  far_tower       | "-t 5,2e9"           | "--tower must be X,Y"
-  no_range        | "--range 0"          | "--range: must be from 0.001"
-  negative_error  | "--bearing-error -1" | "--bearing-error: must be from 0 to 90"
-  empty_grid      | "--grid 0x7"         | "--grid must be COLUMNSxROWS"
-  obtuse_angle    | "--min-angle 90.1"   | "--min-angle: must be from 0 to 90"
-  hundredths      | "--min-angle 29.95"  | "--min-angle has to be a number with at most 1"
-  far_west        | "-t -1.1e9,5"        | "--tower must be X,Y"
-  tiny_hills      | "--hill-size 0.0009" | "--hill-size: must be from 0.001"
-  huge_cells      | "--cell-size 1.1e9"  | "--cell-size: must be from 0.001"
-  obtuse_bias     | "--max-bias 90.1"    | "--max-bias: must be from 0 to 90"
-  lone_side       | "--grid 10"          | "--grid must be COLUMNSxROWS"
-  long_grid       | "--grid 1x1000001"   | "--grid must be COLUMNSxROWS"
-  huge_zoom       | "--zoom 1001"        | "--zoom must be 1 to 1000"
-  no_zoom         | "--zoom 0"           | "--zoom must be 1 to 1000"
-  no_target       | "--target 0.0009"    | "--target: must be from 0.001"
-  huge_target     | "--target 1.1e9"     | "--target: must be from 0.001"
-}
+const not_a_position = "must be X,Y in metres, each from -1e9 to 1e9, such as 1200,850"
+const not_a_length = "must be from 0.001 to 1e9 metres"
+const not_an_angle = "must be from 0 to 90 degrees"
+const not_a_grid = "must be COLUMNSxROWS, each from 1 to 1000000, such as 200x150"
 
-test "a wrong option exits with 2, and leaves the old map alone" with scenarios {
-  mistake = each(Mistake.all)
-  with_tool(() => {
-    ran = run_command("{layout_with(mistake.words)} -o old.ppm")
-    expect ran.exit_code == 2 and ran.stdout == ""
-    expect ran.stderr.starts_with("fixmap: {mistake.message}")
-    expect scenarios.read_file("old.ppm") == "an earlier map"
-  })
-}
+test "a value that's malformed or out of its range is refused" with scenarios {
+  (mistake, reason) = each(
+    ("-t 5", "--tower {not_a_position}"),
+    ("-t nan,5", "--tower {not_a_position}"),
+    ("-t 5,2e9", "--tower {not_a_position}"),
+    ("-t -1.1e9,5", "--tower {not_a_position}"),
+    ("--range 0", "--range: {not_a_length}"),
+    ("--hill-size 0.0009", "--hill-size: {not_a_length}"),
+    ("--cell-size 1.1e9", "--cell-size: {not_a_length}"),
+    ("--target 0.0009", "--target: {not_a_length}"),
+    ("--target 1.1e9", "--target: {not_a_length}"),
+    ("--bearing-error -1", "--bearing-error: {not_an_angle}"),
+    ("--max-bias 90.1", "--max-bias: {not_an_angle}"),
+    ("--min-angle 90.1", "--min-angle: {not_an_angle}"),
+    ("--min-angle 29.95", "--min-angle has to be a number with at most 1 decimal places"),
+    ("--grid 0x7", "--grid {not_a_grid}"),
+    ("--grid 10", "--grid {not_a_grid}"),
+    ("--grid 1x1000001", "--grid {not_a_grid}"),
+    ("--zoom 1001", "--zoom must be 1 to 1000"),
+    ("--zoom 0", "--zoom must be 1 to 1000"),
+  )
 
-fn refusal_of_repeated(name: Str) -> CommandResult {
-  CommandResult { exit_code: 2, stderr: "fixmap: {name} was given twice (see --help)\n" }
+  with_tool(() => check_refusal(layout_with(mistake), reason))
 }
 
 test "a range for each tower is refused" with scenarios {
   with_tool(() => {
     masts = "-t 1500,1200 --range 800 -t 3300,1300 --range 800 -t 2400,2400 --range 2400"
-    ran = run_command("{masts} --bearing-error 2 --grid 200x150 --seed 7 -o map.ppm")
-    expect ran == refusal_of_repeated("--range")
-    expect read_file_bytes("map.ppm") is none
+    check_refusal("{masts} --bearing-error 2 --grid 200x150 --seed 7", "--range was given twice")
   })
 }
 
@@ -115,16 +129,13 @@ test "a second seed, file or bearing error is refused, and no map is saved" with
     ("{error_for_each} --range 2400 --grid 2x2 -o map.ppm", "--bearing-error"),
   )
 
-  with_tool(() => {
-    expect run_command(command) == refusal_of_repeated(name)
-    for file in ["map.ppm", "first.ppm", "second.ppm"] { expect read_file_bytes(file) is none }
-  })
+  with_tool(() => { expect refusal_of(command) == "{name} was given twice" })
 }
 
 test "a repeat is refused before --help, and isn't read after it" with scenarios {
   with_tool(() => {
-    expect run_command("--seed 7 --seed 8 --help") == refusal_of_repeated("--seed")
-    expect run_command("--show-area --show-area --help") == refusal_of_repeated("--show-area")
+    expect refusal_of("--seed 7 --seed 8 --help") == "--seed was given twice"
+    expect refusal_of("--show-area --show-area --help") == "--show-area was given twice"
     helped = run_command("--help -h {layout} --seed 7 --seed 8 -o old.ppm")
     expect helped.exit_code == 0 and helped.stdout.starts_with("usage: fixmap")
     for help in ["-h", "--help"] {
@@ -179,11 +190,6 @@ fn Mention.words(self) -> Text {
   "{name}{if @is_joined { joint } else { " " }}{value}"
 }
 
-const shared_spot_refusal = CommandResult {
-  exit_code: 2,
-  stderr: "fixmap: --candidate is on the same spot as another (see --help)\n",
-}
-
 // Runs these mentions, followed by any needed option that they leave out.
 fn check_repeats(mentions: [Mention]) {
   times = Map.of(Option.all, option => (option, mentions.count(given => given.option == option)))
@@ -199,19 +205,19 @@ fn check_repeats(mentions: [Mention]) {
   if has_area and times[:area] == 0 { words.push("--area {Option.area.first}") }
   if (is_choosing or has_area) and times[:target] == 0 { words.push("--target 75") }
 
-  ran = run_command(words.join(" "))
+  command = words.join(" ")
   repeated = Option.all.filter(option => option is not :tower | :candidate and times[option] > 1)
   spots = mentions.filter(given => given.option == :candidate).map(given => given.has_second_value)
   shares_spot = Set.of(spots).size < spots.size
   if repeated.is_empty() and not shares_spot {
     chooses_two = mentions.any(given => given.option == :choose and given.has_second_value)
     masts = times[:tower] + Int(is_choosing) + Int(chooses_two)
+    ran = run_command(command)
     expect ran.exit_code == 0 and ran.stdout.contains(" {masts}, with a range of ")
   } else {
-    expect repeated.any(option => ran == refusal_of_repeated(option.long))
-      or (shares_spot and ran == shared_spot_refusal)
-    expect scenarios.read_file("old.ppm") == "an earlier map"
-    expect read_file_bytes("new.ppm") is none
+    reason = refusal_of(command)
+    expect repeated.any(option => reason == "{option.long} was given twice")
+      or (shares_spot and reason == "--candidate is on the same spot as another")
   }
 }
 
@@ -260,10 +266,6 @@ test "a missing folder is reported without first choosing 10 of 20 on a fine gri
   })
 }
 
-fn file_names() -> List<Text> {
-  scenarios.main_host().edit_disk(disk => disk.files.keys().sorted())
-}
-
 table BadOut     | path: Str         | reason: Str {
   missing_folder | "missing/map.ppm" | "no such file or folder"
   below_a_file   | "old.ppm/map.ppm" | "it isn't a folder"
@@ -281,17 +283,17 @@ test "a file that can't be made exits with 1, or 2 if an option is wrong, and ad
       file_details.chmod("old.ppm", 0o444)
     })
 
-    names = file_names()
+    before = all_files()
     for more in ["", "--target 75 --candidate 1,1 --candidate 299,1 --choose 1"] {
       expect run_command("{layout} {more} -o {out.path}")
         == CommandResult { exit_code: 1, stderr: "fixmap: \"{out.path}\": {out.reason}\n" }
     }
 
     for wrong in ["--zoom 0", "--seed 1 --seed 2", "--target 75 --area '0,0 9,0 0,9'"] {
-      expect run_command("{layout} {wrong} -o {out.path}").exit_code == 2
+      _ = refusal_of("{layout} {wrong} -o {out.path}")
     }
 
-    expect file_names() == names and scenarios.read_file("old.ppm") == "an earlier map"
+    expect all_files() == before
   })
 }
 
@@ -299,10 +301,10 @@ test "a disk that fills up during the save exits with 1, and keeps the old map" 
   name = each("old.ppm", "new.ppm")
   with_tool(() => {
     scenarios.main_host().edit_disk(disk => disk.free_bytes = 100)
-    names = file_names()
+    before = all_files()
     ran = run_command("{layout} -o {name}")
     expect ran == CommandResult { exit_code: 1, stderr: "fixmap: \"{name}\": the disk is full\n" }
-    expect file_names() == names and scenarios.read_file("old.ppm") == "an earlier map"
+    expect all_files() == before
   })
 }
 
@@ -735,22 +737,12 @@ test "a centre on the outline belongs, and one a micrometre outside doesn't" wit
   })
 }
 
-fn check_refusal(more: Str, message: Str) {
-  masts = "-t 0,0 -t 1100,0 --range 2400 --bearing-error 2 --grid 3x2 --cell-size 500"
-  for file in ["old.ppm", "new.ppm"] {
-    ran = run_command("{masts} {more} -o {file}")
-    expect ran.exit_code == 2 and ran.stdout == ""
-    expect ran.stderr.starts_with("fixmap: {message}")
-  }
-
-  expect scenarios.read_file("old.ppm") == "an earlier map"
-  expect read_file_bytes("new.ppm") is none
-}
+const holds_no_cell = "--area doesn't hold the centre of any cell"
 
 test "an area is refused if it has no target, or holds no cell" with scenarios {
   with_tool(() => {
-    check_refusal("--area '0,0 1500,0 1500,900'", "--area needs --target")
-    check_refusal("--target 75 --area '0,0 1500,0 1500,200'", "--area doesn't hold")
+    check_refusal("{six_cells} --area '0,0 1500,0 1500,900'", "--area needs --target")
+    check_refusal("{six_cells} --target 75 --area '0,0 1500,0 1500,200'", holds_no_cell)
   })
 }
 
@@ -766,7 +758,8 @@ test "a malformed area is refused" with scenarios {
     "0,0 900,0 900,900 x",
   )
 
-  with_tool(() => check_refusal("--target 75 --area '{outline}'", "--area must be three or more"))
+  reason = "--area must be three or more corners X,Y, separated by spaces, each from -1e9 to 1e9"
+  with_tool(() => check_refusal("{six_cells} --target 75 --area '{outline}'", reason))
 }
 
 const valley_report = """
@@ -864,28 +857,27 @@ fn candidates_in_line(count: Int) -> Text {
 
 test "a choice that can't be made is refused" with scenarios {
   pair = "--candidate 1000,40 --candidate 900,100"
-  (more, message) = each(
+  too_many = "--choose is more than the number of --candidate sites"
+  on_another = "--candidate is on the same spot as another"
+  (more, reason) = each(
     ("{pair} --choose 1", "--choose needs --target"),
     ("--target 75 --candidate 900,100", "--candidate needs --choose"),
     ("--target 75 {pair} --choose 0", "--choose must be 1 to 20"),
     ("--target 75 {pair} --choose -1", "--choose must be 1 to 20"),
-    ("--target 75 {pair} --choose 3", "--choose is more than"),
-    ("--target 75 --choose 1", "--choose is more than the number of --candidate"),
-    ("--target 75 {candidates_in_line(21)} --choose 1", "--candidate: can be given at most 20"),
-    ("--target 75 --candidate 5 --choose 1", "--candidate must be X,Y"),
+    ("--target 75 {pair} --choose 3", too_many),
+    ("--target 75 --choose 1", too_many),
     (
-      "--target 75 {pair} --candidate 1000.0,40 --choose 2",
-      "--candidate is on the same spot as an",
+      "--target 75 {candidates_in_line(21)} --choose 1",
+      "--candidate: can be given at most 20 times",
     ),
-    (
-      "--target 75 {pair} --candidate 900,100.0000001 --choose 2",
-      "--candidate is on the same spot",
-    ),
+    ("--target 75 --candidate 5 --choose 1", "--candidate {not_a_position}"),
+    ("--target 75 {pair} --candidate 1000.0,40 --choose 2", on_another),
+    ("--target 75 {pair} --candidate 900,100.0000001 --choose 2", on_another),
     ("--target 75 --candidate 1.1e3,-0 --choose 1", "--candidate is on the same spot as a tower"),
-    ("--target 75 {pair} --choose 1 --area '0,0 9,0 0,9'", "--area doesn't hold"),
+    ("--target 75 {pair} --choose 1 --area '0,0 9,0 0,9'", holds_no_cell),
   )
 
-  with_tool(() => check_refusal(more, message))
+  with_tool(() => check_refusal("{six_cells} {more}", reason))
 }
 
 test "twenty candidates can all be chosen, and towers may still share a spot" with scenarios {
@@ -1130,14 +1122,14 @@ test "a choice's map has the same line as its sites get by -t" with scenarios {
 
 test "--show-area is refused without an area, twice or with a value" with scenarios {
   area = "--target 75 --area '0,0 1500,0 1500,900'"
-  (more, message) = each(
+  (more, reason) = each(
     ("--show-area", "--show-area needs --area"),
     ("--target 75 --show-area", "--show-area needs --area"),
     ("{area} --show-area --show-area", "--show-area was given twice"),
     ("{area} --show-area=false", "--show-area doesn't take a value"),
   )
 
-  with_tool(() => check_refusal(more, message))
+  with_tool(() => check_refusal("{six_cells} {more}", reason))
 }
 
 test "--show-area only adds teal and a line of the legend, and hides no cell" (
@@ -1151,7 +1143,7 @@ test "--show-area only adds teal and a line of the legend, and hides no cell" (
   (width, height) = (plan.columns * plan.zoom, plan.rows * plan.zoom)
   with_tool(() => {
     if takes_a_step_twice([(1, 1), (3, 1)] + corners) {
-      expect run_command("{command} --show-area").stderr.contains(repeated_edge_message)
+      expect refusal_of("{command} --show-area") == repeats_an_edge
       return
     }
 
@@ -1380,19 +1372,15 @@ test "with no warning, a map that's larger on every side has no more of the stud
   })
 }
 
-const repeated_edge_message = "--area goes from one corner straight to another more than once"
+const repeats_an_edge =
+  "--area goes from one corner straight to another more than once in the same direction"
 
 test "an outline that's pasted twice is refused, however it's spelled" with scenarios {
   once = "1000,1000 4000,1000 4000,3000 3000,3000"
   again = each(once, "1000.0,1000 4000,1000.0 4000.0,3000 3000,3000.0")
   command = "{three_masts} --grid 200x150 --target 75 --show-area"
   with_tool(() => {
-    expect run_command("{command} --area '{once} {again}' -o map.ppm") == CommandResult {
-      exit_code: 2,
-      stderr: "fixmap: {repeated_edge_message} in the same direction (see --help)\n",
-    }
-
-    expect read_file_bytes("map.ppm") is none
+    check_refusal("{command} --area '{once} {again}'", repeats_an_edge)
     expect run_command("{command} --area '{once}' -o map.ppm").stdout
       .ends_with("4,159 of 6,440 (64.6%) within 75 m\n")
   })
@@ -1435,11 +1423,11 @@ test "an outline is refused just when it takes a step twice in the same directio
   area = "--target 75 --area '{outline}'"
   with_tool(() => {
     if takes_a_step_twice(walk.map(((spot, _)) => spot)) {
-      check_refusal(area, repeated_edge_message)
+      check_refusal("{six_cells} {area}", repeats_an_edge)
     } else if walk.all(((spot, _)) => spot == 1) {
-      check_refusal(area, "--area doesn't hold")
+      check_refusal("{six_cells} {area}", holds_no_cell)
     } else {
-      expect run_command("{two_masts} --grid 3x2 --cell-size 500 {area} -o map.ppm").exit_code == 0
+      expect run_command("{six_cells} {area} -o map.ppm").exit_code == 0
     }
   })
 }
@@ -1453,7 +1441,7 @@ test "any outline is refused if it's pasted again, unless it's all one spot" (
   if is_closed { corners.push(corners[0]) }
   if walk.all(((spot, _)) => spot == walk[0].0) { return }
   pasted = "{corners.join(" ")} ".repeat(1 + more_copies)
-  with_tool(() => check_refusal("--target 75 --area '{pasted}'", repeated_edge_message))
+  with_tool(() => check_refusal("{six_cells} --target 75 --area '{pasted}'", repeats_an_edge))
 }
 
 const undrawn_report = """
@@ -1513,30 +1501,20 @@ test "the legend describes a teal line just when an outline on the map has one" 
   })
 }
 
-const grid_refusal = CommandResult {
-  exit_code: 2,
-  stderr: "fixmap: --grid can have at most 25,000,000 cells (see --help)\n",
-}
-
-const zoom_refusal = CommandResult {
-  exit_code: 2,
-  stderr: "fixmap: --zoom would make a picture of more than 400,000,000 pixels (see --help)\n",
-}
+const too_many_cells = "--grid can have at most 25,000,000 cells"
+const too_many_pixels = "--zoom would make a picture of more than 400,000,000 pixels"
 
 test "a grid or a picture that's too large is refused, with its limit" with scenarios {
-  (size, refusal) = each(
-    ("--grid 1000000x1000000", grid_refusal),
-    ("--grid 5001x5000 --cell-size 1 --zoom 1", grid_refusal),
-    ("--grid 5000x5001 --zoom 5", grid_refusal),
-    ("--grid 1000000x1000000 --zoom 1000 --target 75", grid_refusal),
-    ("--grid 200x150 --zoom 116", zoom_refusal),
-    ("--grid 5000x5000 --zoom 5", zoom_refusal),
+  (size, reason) = each(
+    ("--grid 1000000x1000000", too_many_cells),
+    ("--grid 5001x5000 --cell-size 1 --zoom 1", too_many_cells),
+    ("--grid 5000x5001 --zoom 5", too_many_cells),
+    ("--grid 1000000x1000000 --zoom 1000 --target 75", too_many_cells),
+    ("--grid 200x150 --zoom 116", too_many_pixels),
+    ("--grid 5000x5000 --zoom 5", too_many_pixels),
   )
 
-  with_tool(() => {
-    expect run_command("{three_masts} {size} -o map.ppm") == refusal
-    expect read_file_bytes("map.ppm") is none
-  })
+  with_tool(() => check_refusal("{three_masts} {size}", reason))
 }
 
 // The sizes are drawn at each limit, or a row past it. One that's allowed gets as far as the
@@ -1553,12 +1531,13 @@ test "a size is refused just when it's over a limit" (
   most_cells = if is_near_pixel_limit { 400_000_000 / (zoom * zoom) } else { 25_000_000 }
   rows = (most_cells / columns + Int(has_extra_row)).clamp(1, 1_000_000)
   with_tool(() => {
-    ran = run_command("{three_masts} --grid {columns}x{rows} --zoom {zoom} -o missing/map.ppm")
+    command = "{three_masts} --grid {columns}x{rows} --zoom {zoom} -o missing/map.ppm"
     if columns * rows > 25_000_000 {
-      expect ran == grid_refusal
+      expect refusal_of(command) == too_many_cells
     } else if (columns * zoom) * (rows * zoom) > 400_000_000 {
-      expect ran == zoom_refusal
+      expect refusal_of(command) == too_many_pixels
     } else {
+      ran = run_command(command)
       expect ran.exit_code == 1 and ran.stderr.contains("no such file or folder")
     }
   })
