@@ -22,8 +22,22 @@ fn layout_with(more: Str) -> Text {
 
 fn map_with(more: Str) -> List<u8> {
   expect run_command("{layout_with(more)} -o map.ppm").exit_code == 0
-  read_file_bytes("map.ppm") else panic("no map was saved")
+  saved_map()
 }
+
+fn saved_map() -> List<u8> { read_file_bytes("map.ppm") else panic("no map was saved") }
+
+// Returns each pixel as six hex digits. The map has to have this size, and no other bytes.
+fn saved_pixels(width: Int, height: Int) -> List<Text> {
+  saved = saved_map()
+  pixels = saved.strip_prefix("P6\n{width} {height}\n255\n") else panic("the header is wrong")
+  expect pixels.size == 3 * width * height
+  pixels.chunks(3).map(rgb => codec.hex(rgb))
+}
+
+const teal = "00a8a0"
+const white = "ffffff"
+const black = "000000"
 
 // Returns each file's name and bytes.
 fn all_files() -> Map<Text, List<u8>> { scenarios.main_host().edit_disk(disk => copy disk.files) }
@@ -44,14 +58,14 @@ fn check_refusal(command: Str, reason: Str) {
   for file in ["old.ppm", "new.ppm"] { expect refusal_of("{command} -o {file}") == reason }
 }
 
+const three_masts = "-t 1500,1200 -t 3300,1300 -t 2400,2400 --range 2400 --bearing-error 2"
 const six_cells = "-t 0,0 -t 1100,0 --range 2400 --bearing-error 2 --grid 3x2 --cell-size 500"
 
 test "the file has as many pixel bytes as its header promises" with scenarios {
   (columns, rows, zoom) = each((1, 1, 1), (10, 7, 4), (3, 11, 2))
   with_tool(() => {
-    saved = map_with("--grid {columns}x{rows} --zoom {zoom}")
-    header = "P6\n{columns * zoom} {rows * zoom}\n255\n"
-    expect saved.strip_prefix(header)?.size == 3 * columns * rows * zoom * zoom
+    _ = map_with("--grid {columns}x{rows} --zoom {zoom}")
+    expect saved_pixels(columns * zoom, rows * zoom).size == columns * rows * zoom * zoom
   })
 }
 
@@ -73,9 +87,9 @@ test "the same options give the same file, and each option changes it" with scen
 test "--min-angle is read to a tenth of a degree" with scenarios {
   with_tool(() => {
     pair = "-t 50,-50 -t -50,-50 --range 500 --bearing-error 2 --max-bias 0"
-    for (angle, colour) in [("45", [255, 250, 205]), ("45.1", [60, 96, 150])] {
+    for (angle, colour) in [("45", "fffacd"), ("45.1", "3c6096")] {
       _ = run_command("{pair} --grid 1x1 --cell-size 100 --zoom 1 --min-angle {angle} -o map.ppm")
-      expect read_file_bytes("map.ppm")?.last_items(3).map(byte => Int(byte)) == colour[..]
+      expect saved_pixels(1, 1) == [colour]
     }
   })
 }
@@ -420,8 +434,7 @@ test "the legend describes a dot just when towers on the map have one" (
   rest = "--range 15 --bearing-error 2 --grid 2x2 --cell-size 10 --zoom {zoom} -o map.ppm"
   with_tool(() => {
     printed = run_command("{towers} {rest}").stdout
-    saved = read_file_bytes("map.ppm") else panic("no map was saved")
-    has_dot = saved.last_items(12 * zoom * zoom).chunks(3).any(rgb => codec.hex(rgb) == "ffffff")
+    has_dot = saved_pixels(2 * zoom, 2 * zoom).has(white)
     expect printed.contains(marked_line) == has_dot
     expect printed.contains(unmarked_line) == not has_dot
   })
@@ -584,17 +597,14 @@ fn check_against_model(plan: Plan) {
   ran = run_command(plan.command())
   expect ran.exit_code == 0 and ran.stderr == ""
   lines = ran.stdout.lines().map(line => line.words().list().join(" "))
-  saved = read_file_bytes("map.ppm") else panic("no map was saved")
-  (width, height) = (plan.columns * plan.zoom, plan.rows * plan.zoom)
-  pixels = saved.strip_prefix("P6\n{width} {height}\n255\n") else panic("the header is wrong")
-  expect pixels.size == 3 * width * height
+  width = plan.columns * plan.zoom
+  pixels = saved_pixels(width, plan.rows * plan.zoom)
 
   var cells = List<ModelCell>()
   for row in 0..plan.rows {
     for column in 0..plan.columns {
       cell = plan.cell(column, row)
-      corner = 3 * plan.zoom * (row * width + column)
-      expect line_colours[cell.line].has(codec.hex(pixels[corner..corner + 3]))
+      expect line_colours[cell.line].has(pixels[plan.zoom * (row * width + column)])
       cells.push(cell)
     }
   }
@@ -682,9 +692,9 @@ const whole_map_report = """
 
 test "with a target and no area, the whole map is scored" with scenarios {
   with_tool(() => {
-    masts = "-t 1500,1200 -t 3300,1300 -t 2400,2400 --range 2400 --bearing-error 2"
-    expect run_command("{masts} --grid 50x37 --cell-size 100 --seed 7 --target 82.5 -o map.ppm")
-      == CommandResult { stdout: whole_map_report }
+    expect run_command(
+      "{three_masts} --grid 50x37 --cell-size 100 --seed 7 --target 82.5 -o map.ppm"
+    ) == CommandResult { stdout: whole_map_report }
   })
 }
 
@@ -927,7 +937,7 @@ test "a choice gives the same map and counts as its sites do by -t" (
   with_tool(() => {
     offered = given_as("--candidate", sites.map(site => site[..]))
     printed = run_command("{scoring} {offered} --choose {count}").stdout
-    saved = read_file_bytes("map.ppm") else panic("no map was saved")
+    saved = saved_map()
     (top, some(ranks)) =
       printed.cut_text("\nRank  On target  Usable  Sites\n") else panic("there's no ranking")
 
@@ -943,20 +953,13 @@ test "a choice gives the same map and counts as its sites do by -t" (
       expect top == scored
       plain = run_command("{masts} {plan.command()}")
       expect top.starts_with("{plain.stdout}\nStudy area")
-      expect read_file_bytes("map.ppm") == saved
+      expect saved_map() == saved
     }
   })
 }
 
 const teal_line = "A teal line is the edge of the study area."
 const undrawn_line = "The study area isn't drawn at zoom 1."
-
-// Returns the saved map's pixels, each as six hex digits.
-fn saved_pixels(width: Int, height: Int) -> List<Text> {
-  saved = read_file_bytes("map.ppm") else panic("no map was saved")
-  pixels = saved.strip_prefix("P6\n{width} {height}\n255\n") else panic("the header is wrong")
-  pixels.chunks(3).map(rgb => codec.hex(rgb))
-}
 
 const flat_valley = "--range 3600 --bearing-error 2 --grid 5x3 --cell-size 500 --max-bias 0"
 const southern_masts = "-t -1100,-300 -t 1400,-1200 --target 125"
@@ -1004,7 +1007,7 @@ test "--show-area draws the outline in teal, and the legend says so" with scenar
     for at, pixel in saved_pixels(20, 12) {
       (column, row) = (at % 20, at / 20)
       is_within_line = 3 <= column <= 12 and 7 <= row <= 8
-      expect (pixel == "00a8a0") == (1 <= column <= 14 and 5 <= row <= 10 and not is_within_line)
+      expect (pixel == teal) == (1 <= column <= 14 and 5 <= row <= 10 and not is_within_line)
     }
   })
 }
@@ -1022,7 +1025,7 @@ test "an outline that's all off the map changes only the legend" with scenarios 
     expect run_command("{command} --show-area -o map.ppm")
       == CommandResult { stdout: southern_report(study_lines) }
     expect run_command("{command} -o plain.ppm").exit_code == 0
-    expect read_file_bytes("map.ppm") == read_file_bytes("plain.ppm")
+    expect read_file_bytes("plain.ppm") == saved_map()
   })
 }
 
@@ -1064,9 +1067,9 @@ test "the line is cut off at the border, and a tower on it keeps its whole mark"
     plain = saved_pixels(100, 60)
     expect run_command("--show-area {command}") == CommandResult { stdout: cut_off_report }
     lined = saved_pixels(100, 60)
-    expect lined.count(pixel => pixel == "00a8a0") == 252
+    expect lined.count(pixel => pixel == teal) == 252
     for at, pixel in plain {
-      if pixel == "ffffff" or pixel == "000000" { expect lined[at] == pixel }
+      if pixel == white or pixel == black { expect lined[at] == pixel }
     }
   })
 }
@@ -1114,7 +1117,7 @@ test "a choice's map has the same line as its sites get by -t" with scenarios {
     expect run_command("{command} {offered} --choose 2")
       == CommandResult { stdout: outlined_choice_report }
     chosen = saved_pixels(200, 160)
-    expect chosen.has("00a8a0")
+    expect chosen.has(teal)
     expect run_command("{command} -t 1800,1100 -t 2500,2900").exit_code == 0
     expect saved_pixels(200, 160) == chosen
   })
@@ -1155,7 +1158,7 @@ test "--show-area only adds teal and a line of the legend, and hides no cell" (
 
     var visible_cells = Set<(Int, Int)>()
     for at, pixel in saved_pixels(width, height) {
-      expect pixel == plain[at] or pixel == "00a8a0"
+      expect pixel == plain[at] or pixel == teal
       if line_colours.any(colours => colours.has(pixel)) {
         visible_cells.add((at % width / plan.zoom, at / width / plan.zoom))
       }
@@ -1193,8 +1196,6 @@ const mostly_off_report = """
   The study area runs off the map, and only the part on the map is scored.
 
   """
-
-const three_masts = "-t 1500,1200 -t 3300,1300 -t 2400,2400 --range 2400 --bearing-error 2"
 
 test "a perfect score says that its study area runs off the map" with scenarios {
   with_tool(() => {
@@ -1481,7 +1482,7 @@ test "the legend says that the study area isn't drawn at zoom 1" with scenarios 
     command = "{southern_masts} {flat_valley} --zoom 1 --area '{west} {east}'"
     expect run_command("{command} --show-area -o map.ppm")
       == CommandResult { stdout: undrawn_report }
-    expect not saved_pixels(5, 3).has("00a8a0")
+    expect not saved_pixels(5, 3).has(teal)
   })
 }
 
@@ -1495,7 +1496,7 @@ test "the legend describes a teal line just when an outline on the map has one" 
   rest = "--range 15 --bearing-error 2 --grid 2x2 --cell-size 10 --zoom {zoom} -o map.ppm"
   with_tool(() => {
     printed = run_command("{area} {flag} {rest}").stdout
-    has_teal = saved_pixels(2 * zoom, 2 * zoom).has("00a8a0")
+    has_teal = saved_pixels(2 * zoom, 2 * zoom).has(teal)
     expect printed.contains(teal_line) == has_teal
     expect printed.contains(undrawn_line) == (is_shown and not has_teal)
   })
