@@ -273,9 +273,9 @@ test "a map that can't be saved exits with 1" with scenarios {
 test "a missing folder is reported without first choosing 10 of 20 on a fine grid" with scenarios {
   sites = List.filled_by(20, at => "{(at + 1) * 1777 % 5000},{(at + 1) * (at + 1) * 613 % 3750}")
   offered = given_as("--candidate", sites.map(site => site[..]))
-  valley = "-t 2500,1900 --range 9000 --bearing-error 2 --grid 1000x750 --cell-size 5 --target 40"
+  fine = "-t 2500,1900 --range 9000 --bearing-error 2 --grid 1000x750 --cell-size 5 --target 40"
   with_tool(() => {
-    ran = run_command("{valley} {offered} --choose 10 -o missing/map.ppm")
+    ran = run_command("{fine} {offered} --choose 10 -o missing/map.ppm")
     expect ran.exit_code == 1 and ran.stdout == "" and ran.stderr.contains("no such file or folder")
   })
 }
@@ -326,6 +326,54 @@ test "whatever fails, the file is the old map or the whole new one" with scenari
   with_tool(() => check_all_or_nothing("{layout} --zoom 1 -o old.ppm"))
 }
 
+const marked_line = "A white dot in a black ring is a tower."
+const unmarked_line = "Towers aren't marked at zoom 1."
+const teal_line = "A teal line is the edge of the study area."
+const undrawn_line = "The study area isn't drawn at zoom 1."
+const off_map_line = "The study area runs off the map, and only the part on the map is scored."
+
+// The colours that each line of the legend stands for, starting with the one that it prints.
+const line_colours: List<List<Text>> = [
+  ["fffacd"],
+  ["fee696"],
+  ["fdc869"],
+  ["faa24b"],
+  ["f0783a"],
+  ["dc4c32"],
+  ["b82a30"],
+  ["88142e"],
+  ["480828"],
+  ["3c6096", "bed2eb"],
+  ["aaaaaa", "e8e8e8"],
+]
+
+// Returns the legend's table, without its last line break. `cells` and `shares` each have a number
+// for each of its lines: the nine shades, and then the two hatchings.
+fn legend_of(cells: Str, shares: Str, band_width: F64 = 25.0, min_angle: Str = "30.0") -> Text {
+  longest_label = "best crossing below {min_angle} degrees"
+  var rows: List<List<Text>> = [["Colour", "Expected error", "Cells", "Share"]]
+  for line, colours in line_colours {
+    (stripes, label) = match line {
+      0..=7 => ("", "up to {F64(line + 1) * band_width} m")
+      8 => ("", "over {8.0 * band_width} m")
+      9 => (`\\\`, longest_label)
+      else => ("///", "fewer than two towers reach")
+    }
+
+    (count, share) = (cells.words().list()[line], shares.words().list()[line])
+    rows.push(["#{colours[0]} {stripes}", label, count, "{share}%"])
+  }
+
+  share_width = if shares.contains("100.0") { 6 } else { 5 }
+  lines = rows.map(row => {
+    words = "{row[0].pad_end(11)}  {row[1].pad_end(longest_label.size)}"
+    "{words}  {row[2].pad_start(5)}  {row[3].pad_start(share_width)}"
+  })
+
+  lines.join("\n")
+}
+
+// This one is written out in full, and the others are made by `legend_of`.
 const flat_report = """
   Colour       Expected error                    Cells  Share
   #fffacd      up to 5 m                             0   0.0%
@@ -357,23 +405,15 @@ test "the legend and the summary go to standard output" with scenarios {
   })
 }
 
-const unmarked_line = "Towers aren't marked at zoom 1."
-const marked_line = "A white dot in a black ring is a tower."
+test "the legend says that towers aren't marked at zoom 1, and only there" with scenarios {
+  (zoom, tower_line) = each((1, unmarked_line), (2, marked_line))
+  legend = legend_of(
+    cells: "0 3 1 0 0 0 0 0 0 0 0",
+    shares: "0.0 75.0 25.0 0.0 0.0 0.0 0.0 0.0 0.0 0.0 0.0",
+  )
 
-fn four_cells_report(tower_line: Str) -> Text {
-  """
-    Colour       Expected error                    Cells  Share
-    #fffacd      up to 25 m                            0   0.0%
-    #fee696      up to 50 m                            3  75.0%
-    #fdc869      up to 75 m                            1  25.0%
-    #faa24b      up to 100 m                           0   0.0%
-    #f0783a      up to 125 m                           0   0.0%
-    #dc4c32      up to 150 m                           0   0.0%
-    #b82a30      up to 175 m                           0   0.0%
-    #88142e      up to 200 m                           0   0.0%
-    #480828      over 200 m                            0   0.0%
-    #3c6096 \\\\\\  best crossing below 30.0 degrees      0   0.0%
-    #aaaaaa ///  fewer than two towers reach           0   0.0%
+  report = """
+    {legend}
     {tower_line}
 
     Map           2 x 2 cells of 500 m
@@ -384,41 +424,32 @@ fn four_cells_report(tower_line: Str) -> Text {
     Worst error   52.4 m at 250,750
 
     """
-}
 
-test "the legend says that towers aren't marked at zoom 1, and only there" with scenarios {
-  (zoom, tower_line) = each((1, unmarked_line), (2, marked_line))
   with_tool(() => {
     expect run_command("{two_masts} {four_cells} --zoom {zoom} -o map.ppm")
-      == CommandResult { stdout: four_cells_report(tower_line) }
+      == CommandResult { stdout: report }
   })
 }
 
-const towerless_report = """
-  Colour       Expected error                    Cells   Share
-  #fffacd      up to 25 m                            0    0.0%
-  #fee696      up to 50 m                            0    0.0%
-  #fdc869      up to 75 m                            0    0.0%
-  #faa24b      up to 100 m                           0    0.0%
-  #f0783a      up to 125 m                           0    0.0%
-  #dc4c32      up to 150 m                           0    0.0%
-  #b82a30      up to 175 m                           0    0.0%
-  #88142e      up to 200 m                           0    0.0%
-  #480828      over 200 m                            0    0.0%
-  #3c6096 \\\\\\  best crossing below 30.0 degrees      0    0.0%
-  #aaaaaa ///  fewer than two towers reach           4  100.0%
-  Towers aren't marked at zoom 1.
-
-  Map     2 x 2 cells of 25 m
-  Towers  0, with a range of 2400 m
-  Usable  0 of 4 (0.0%)
-
-  """
-
 test "it says so at zoom 1 with no towers too" with scenarios {
+  legend = legend_of(
+    cells: "0 0 0 0 0 0 0 0 0 0 4",
+    shares: "0.0 0.0 0.0 0.0 0.0 0.0 0.0 0.0 0.0 0.0 100.0",
+  )
+
+  report = """
+    {legend}
+    {unmarked_line}
+
+    Map     2 x 2 cells of 25 m
+    Towers  0, with a range of 2400 m
+    Usable  0 of 4 (0.0%)
+
+    """
+
   with_tool(() => {
     expect run_command("--range 2400 --bearing-error 2 --grid 2x2 --zoom 1 -o map.ppm")
-      == CommandResult { stdout: towerless_report }
+      == CommandResult { stdout: report }
   })
 }
 
@@ -574,21 +605,6 @@ fn Plan.cell(self, column: Int, row: Int) -> ModelCell {
   ModelCell { x, y, line: (error / F64(@band_metres)).ceil().to_int_clamped(1, 9) - 1, error }
 }
 
-// The colours that each line of the legend stands for, starting with the one that it prints.
-const line_colours: List<List<Text>> = [
-  ["fffacd"],
-  ["fee696"],
-  ["fdc869"],
-  ["faa24b"],
-  ["f0783a"],
-  ["dc4c32"],
-  ["b82a30"],
-  ["88142e"],
-  ["480828"],
-  ["3c6096", "bed2eb"],
-  ["aaaaaa", "e8e8e8"],
-]
-
 fn shown(error: F64) -> Text {
   if error.is_finite() { "{error.to_fixed(1)} m" } else { "unbounded" }
 }
@@ -662,78 +678,66 @@ test "so do those of a map with every kind of cell" with scenarios {
   with_tool(() => check_against_model(plan))
 }
 
-const whole_map_report = """
-  Colour       Expected error                    Cells  Share
-  #fffacd      up to 25 m                            0   0.0%
-  #fee696      up to 50 m                            8   0.4%
-  #fdc869      up to 75 m                          498  26.9%
-  #faa24b      up to 100 m                         275  14.9%
-  #f0783a      up to 125 m                         157   8.5%
-  #dc4c32      up to 150 m                         160   8.6%
-  #b82a30      up to 175 m                         140   7.6%
-  #88142e      up to 200 m                         111   6.0%
-  #480828      over 200 m                           60   3.2%
-  #3c6096 \\\\\\  best crossing below 30.0 degrees     56   3.0%
-  #aaaaaa ///  fewer than two towers reach         385  20.8%
-  A white dot in a black ring is a tower.
-
-  Map           50 x 37 cells of 100 m
-  Towers        3, with a range of 2400 m
-  Usable        1,409 of 1,850 (76.2%)
-  Best error    47.2 m at 3150,2250
-  Median error  90.6 m
-  Worst error   255.1 m at 3950,3250
-
-  Study area    1,850 of 1,850 cells
-  Usable in it  1,409 of 1,850 (76.2%)
-  On target     607 of 1,850 (32.8%) within 82.5 m
-
-  """
-
 test "with a target and no area, the whole map is scored" with scenarios {
+  legend = legend_of(
+    cells: "0 8 498 275 157 160 140 111 60 56 385",
+    shares: "0.0 0.4 26.9 14.9 8.5 8.6 7.6 6.0 3.2 3.0 20.8",
+  )
+
+  report = """
+    {legend}
+    {marked_line}
+
+    Map           50 x 37 cells of 100 m
+    Towers        3, with a range of 2400 m
+    Usable        1,409 of 1,850 (76.2%)
+    Best error    47.2 m at 3150,2250
+    Median error  90.6 m
+    Worst error   255.1 m at 3950,3250
+
+    Study area    1,850 of 1,850 cells
+    Usable in it  1,409 of 1,850 (76.2%)
+    On target     607 of 1,850 (32.8%) within 82.5 m
+
+    """
+
   with_tool(() => {
     expect run_command(
       "{three_masts} --grid 50x37 --cell-size 100 --seed 7 --target 82.5 -o map.ppm"
-    ) == CommandResult { stdout: whole_map_report }
+    ) == CommandResult { stdout: report }
   })
 }
-
-const notched_report = """
-  Colour       Expected error                    Cells  Share
-  #fffacd      up to 25 m                            0   0.0%
-  #fee696      up to 50 m                            3  20.0%
-  #fdc869      up to 75 m                            2  13.3%
-  #faa24b      up to 100 m                           3  20.0%
-  #f0783a      up to 125 m                           1   6.7%
-  #dc4c32      up to 150 m                           0   0.0%
-  #b82a30      up to 175 m                           0   0.0%
-  #88142e      up to 200 m                           0   0.0%
-  #480828      over 200 m                            0   0.0%
-  #3c6096 \\\\\\  best crossing below 30.0 degrees      1   6.7%
-  #aaaaaa ///  fewer than two towers reach           5  33.3%
-  A white dot in a black ring is a tower.
-
-  Map           5 x 3 cells of 500 m
-  Towers        2, with a range of 1900 m
-  Usable        9 of 15 (60.0%)
-  Best error    37.9 m at 250,250
-  Median error  61.7 m
-  Worst error   122.6 m at 1250,1250
-
-  Study area    9 of 15 cells
-  Usable in it  6 of 9 (66.7%)
-  On target     3 of 9 (33.3%) within 60 m
-  The study area runs off the map, and only the part on the map is scored.
-
-  """
 
 test "an area may be concave, leave the map and run through cells' centres" with scenarios {
   corners = "-300,-300 1750,250 1750,1250 750,250 250,1250 -300,1250".words().list()
   outline = each(corners.join(" "), corners.reversed().join("  "))
+  legend = legend_of(
+    cells: "0 3 2 3 1 0 0 0 0 1 5",
+    shares: "0.0 20.0 13.3 20.0 6.7 0.0 0.0 0.0 0.0 6.7 33.3",
+  )
+
+  report = """
+    {legend}
+    {marked_line}
+
+    Map           5 x 3 cells of 500 m
+    Towers        2, with a range of 1900 m
+    Usable        9 of 15 (60.0%)
+    Best error    37.9 m at 250,250
+    Median error  61.7 m
+    Worst error   122.6 m at 1250,1250
+
+    Study area    9 of 15 cells
+    Usable in it  6 of 9 (66.7%)
+    On target     3 of 9 (33.3%) within 60 m
+    {off_map_line}
+
+    """
+
   with_tool(() => {
     masts = "-t 0,0 -t 1100,0 --range 1900 --bearing-error 2 --grid 5x3 --cell-size 500"
     expect run_command("{masts} --max-bias 0 --target 60 --area '{outline}' -o map.ppm")
-      == CommandResult { stdout: notched_report }
+      == CommandResult { stdout: report }
   })
 }
 
@@ -772,92 +776,88 @@ test "a malformed area is refused" with scenarios {
   with_tool(() => check_refusal("{six_cells} --target 75 --area '{outline}'", reason))
 }
 
-const valley_report = """
-  Colour       Expected error                    Cells  Share
-  #fffacd      up to 25 m                            3   3.8%
-  #fee696      up to 50 m                            6   7.5%
-  #fdc869      up to 75 m                           22  27.5%
-  #faa24b      up to 100 m                          18  22.5%
-  #f0783a      up to 125 m                          14  17.5%
-  #dc4c32      up to 150 m                           4   5.0%
-  #b82a30      up to 175 m                           0   0.0%
-  #88142e      up to 200 m                           1   1.3%
-  #480828      over 200 m                            0   0.0%
-  #3c6096 \\\\\\  best crossing below 30.0 degrees      9  11.3%
-  #aaaaaa ///  fewer than two towers reach           3   3.8%
-  A white dot in a black ring is a tower.
+// These are the towers that stand in README.md's valley, and what's printed of the map once
+// 1800,1100 and 2500,2900 have joined them.
+const valley =
+  "-t 900,1700 -t 2000,700 --range 2400 --bearing-error 2 --grid 10x8 --cell-size 400 --seed 7"
 
+const valley_legend = legend_of(
+  cells: "3 6 22 18 14 4 0 1 0 9 3",
+  shares: "3.8 7.5 27.5 22.5 17.5 5.0 0.0 1.3 0.0 11.3 3.8",
+)
+
+const valley_summary = """
   Map           10 x 8 cells of 400 m
   Towers        4, with a range of 2400 m
   Usable        68 of 80 (85.0%)
   Best error    21.6 m at 2200,1000
   Median error  77.6 m
   Worst error   187.3 m at 2600,3000
-
-  Study area    34 of 80 cells
-  Usable in it  33 of 34 (97.1%)
-  On target     20 of 34 (58.8%) within 75 m
-
-  Rank  On target  Usable  Sites
-     1         20      33  1800,1100 2500,2900
-     2         19      33  1000,1100 3400,900
-     3         18      33  1000,1100 2500,2900
-     4         18      29  300,2000 1000,1100
-     5         17      33  1800,1100 3400,900
-
   """
 
 test "two of six candidates are chosen, in whatever order they're given" with scenarios {
   sites = "2500,2900 1800,1100 2600,500 300,2000 1000,1100 3400,900".words().list()
   offered = each(sites, sites.reversed()).map(site => "--candidate {site}").join(" ")
+  report = """
+    {valley_legend}
+    {marked_line}
+
+    {valley_summary}
+
+    Study area    34 of 80 cells
+    Usable in it  33 of 34 (97.1%)
+    On target     20 of 34 (58.8%) within 75 m
+
+    Rank  On target  Usable  Sites
+       1         20      33  1800,1100 2500,2900
+       2         19      33  1000,1100 3400,900
+       3         18      33  1000,1100 2500,2900
+       4         18      29  300,2000 1000,1100
+       5         17      33  1800,1100 3400,900
+
+    """
+
   with_tool(() => {
-    masts = "-t 900,1700 -t 2000,700 --range 2400 --bearing-error 2 --grid 10x8 --cell-size 400"
     area = "--target 75 --area '200,200 1300,200 3900,2100 3900,2900 2900,2900 200,1100'"
-    expect run_command("{masts} --seed 7 {area} {offered} --choose 2 -o map.ppm")
-      == CommandResult { stdout: valley_report }
+    expect run_command("{valley} {area} {offered} --choose 2 -o map.ppm")
+      == CommandResult { stdout: report }
   })
 }
 
-const tied_report = """
-  Colour       Expected error                    Cells  Share
-  #fffacd      up to 25 m                            0   0.0%
-  #fee696      up to 50 m                            2  33.3%
-  #fdc869      up to 75 m                            2  33.3%
-  #faa24b      up to 100 m                           2  33.3%
-  #f0783a      up to 125 m                           0   0.0%
-  #dc4c32      up to 150 m                           0   0.0%
-  #b82a30      up to 175 m                           0   0.0%
-  #88142e      up to 200 m                           0   0.0%
-  #480828      over 200 m                            0   0.0%
-  #3c6096 \\\\\\  best crossing below 30.0 degrees      0   0.0%
-  #aaaaaa ///  fewer than two towers reach           0   0.0%
-  A white dot in a black ring is a tower.
-
-  Map           3 x 2 cells of 500 m
-  Towers        2, with a range of 2400 m
-  Usable        6 of 6 (100.0%)
-  Best error    33.4 m at 750,250
-  Median error  52.4 m
-  Worst error   88.6 m at 1250,750
-
-  Study area    6 of 6 cells
-  Usable in it  6 of 6 (100.0%)
-  On target     0 of 6 (0.0%) within 5 m
-
-  Rank  On target  Usable  Sites
-     1          0       6  1000,-20.5
-     2          0       5  900,100
-     3          0       5  1000,40
-     4          0       0  -9000,0
-
-  """
-
 test "with nothing on target, choices are ranked by usable cells and then by sites" with scenarios {
+  legend = legend_of(
+    cells: "0 2 2 2 0 0 0 0 0 0 0",
+    shares: "0.0 33.3 33.3 33.3 0.0 0.0 0.0 0.0 0.0 0.0 0.0",
+  )
+
+  report = """
+    {legend}
+    {marked_line}
+
+    Map           3 x 2 cells of 500 m
+    Towers        2, with a range of 2400 m
+    Usable        6 of 6 (100.0%)
+    Best error    33.4 m at 750,250
+    Median error  52.4 m
+    Worst error   88.6 m at 1250,750
+
+    Study area    6 of 6 cells
+    Usable in it  6 of 6 (100.0%)
+    On target     0 of 6 (0.0%) within 5 m
+
+    Rank  On target  Usable  Sites
+       1          0       6  1000,-20.5
+       2          0       5  900,100
+       3          0       5  1000,40
+       4          0       0  -9000,0
+
+    """
+
   with_tool(() => {
     mast = "-t 0,0 --range 2400 --bearing-error 2 --grid 3x2 --cell-size 500 --max-bias 0"
     offered = "--candidate 1000,40 --candidate -9000,0 --candidate 1000,-20.5 --candidate 900,100"
     expect run_command("{mast} --target 5 {offered} --choose 1 -o map.ppm")
-      == CommandResult { stdout: tied_report }
+      == CommandResult { stdout: report }
   })
 }
 
@@ -958,52 +958,41 @@ test "a choice gives the same map and counts as its sites do by -t" (
   })
 }
 
-const teal_line = "A teal line is the edge of the study area."
-const undrawn_line = "The study area isn't drawn at zoom 1."
-
 const flat_valley = "--range 3600 --bearing-error 2 --grid 5x3 --cell-size 500 --max-bias 0"
 const southern_masts = "-t -1100,-300 -t 1400,-1200 --target 125"
 
-fn southern_report(study_lines: Str) -> Text {
+const southern_legend = legend_of(
+  cells: "0 0 0 4 2 4 2 2 0 0 1",
+  shares: "0.0 0.0 0.0 26.7 13.3 26.7 13.3 13.3 0.0 0.0 6.7",
+)
+
+const southern_summary = """
+  Map           5 x 3 cells of 500 m
+  Towers        2, with a range of 3600 m
+  Usable        14 of 15 (93.3%)
+  Best error    85.7 m at 250,250
+  Median error  129.7 m
+  Worst error   189.7 m at 2250,750
   """
-    Colour       Expected error                    Cells  Share
-    #fffacd      up to 25 m                            0   0.0%
-    #fee696      up to 50 m                            0   0.0%
-    #fdc869      up to 75 m                            0   0.0%
-    #faa24b      up to 100 m                           4  26.7%
-    #f0783a      up to 125 m                           2  13.3%
-    #dc4c32      up to 150 m                           4  26.7%
-    #b82a30      up to 175 m                           2  13.3%
-    #88142e      up to 200 m                           2  13.3%
-    #480828      over 200 m                            0   0.0%
-    #3c6096 \\\\\\  best crossing below 30.0 degrees      0   0.0%
-    #aaaaaa ///  fewer than two towers reach           1   6.7%
-    A white dot in a black ring is a tower.
-    A teal line is the edge of the study area.
-
-    Map           5 x 3 cells of 500 m
-    Towers        2, with a range of 3600 m
-    Usable        14 of 15 (93.3%)
-    Best error    85.7 m at 250,250
-    Median error  129.7 m
-    Worst error   189.7 m at 2250,750
-
-    {study_lines}
-
-    """
-}
 
 test "--show-area draws the outline in teal, and the legend says so" with scenarios {
   with_tool(() => {
     area = "--area '250,250 1750,250 1750,750 250,750'"
-    study_lines = """
+    report = """
+      {southern_legend}
+      {marked_line}
+      {teal_line}
+
+      {southern_summary}
+
       Study area    8 of 15 cells
       Usable in it  8 of 8 (100.0%)
       On target     6 of 8 (75.0%) within 125 m
+
       """
 
     expect run_command("{southern_masts} {flat_valley} {area} --show-area -o map.ppm")
-      == CommandResult { stdout: southern_report(study_lines) }
+      == CommandResult { stdout: report }
     for at, pixel in saved_pixels(20, 12) {
       (column, row) = (at % 20, at / 20)
       is_within_line = 3 <= column <= 12 and 7 <= row <= 8
@@ -1015,57 +1004,57 @@ test "--show-area draws the outline in teal, and the legend says so" with scenar
 test "an outline that's all off the map changes only the legend" with scenarios {
   with_tool(() => {
     command = "{southern_masts} {flat_valley} --area '-900,-900 9000,-900 -900,9000'"
-    study_lines = """
+    report = """
+      {southern_legend}
+      {marked_line}
+      {teal_line}
+
+      {southern_summary}
+
       Study area    15 of 15 cells
       Usable in it  14 of 15 (93.3%)
       On target     6 of 15 (40.0%) within 125 m
-      The study area runs off the map, and only the part on the map is scored.
+      {off_map_line}
+
       """
 
-    expect run_command("{command} --show-area -o map.ppm")
-      == CommandResult { stdout: southern_report(study_lines) }
+    expect run_command("{command} --show-area -o map.ppm") == CommandResult { stdout: report }
     expect run_command("{command} -o plain.ppm").exit_code == 0
     expect read_file_bytes("plain.ppm") == saved_map()
   })
 }
 
-const cut_off_report = """
-  Colour       Expected error                    Cells  Share
-  #fffacd      up to 25 m                            0   0.0%
-  #fee696      up to 50 m                            0   0.0%
-  #fdc869      up to 75 m                            5  33.3%
-  #faa24b      up to 100 m                           6  40.0%
-  #f0783a      up to 125 m                           0   0.0%
-  #dc4c32      up to 150 m                           0   0.0%
-  #b82a30      up to 175 m                           0   0.0%
-  #88142e      up to 200 m                           0   0.0%
-  #480828      over 200 m                            0   0.0%
-  #3c6096 \\\\\\  best crossing below 30.0 degrees      4  26.7%
-  #aaaaaa ///  fewer than two towers reach           0   0.0%
-  A white dot in a black ring is a tower.
-  A teal line is the edge of the study area.
-
-  Map           5 x 3 cells of 500 m
-  Towers        2, with a range of 3600 m
-  Usable        11 of 15 (73.3%)
-  Best error    64.3 m at 1250,1250
-  Median error  75.5 m
-  Worst error   91.9 m at 250,1250
-
-  Study area    12 of 15 cells
-  Usable in it  8 of 12 (66.7%)
-  On target     3 of 12 (25.0%) within 70 m
-  The study area runs off the map, and only the part on the map is scored.
-
-  """
-
 test "the line is cut off at the border, and a tower on it keeps its whole mark" with scenarios {
+  legend = legend_of(
+    cells: "0 0 5 6 0 0 0 0 0 4 0",
+    shares: "0.0 0.0 33.3 40.0 0.0 0.0 0.0 0.0 0.0 26.7 0.0",
+  )
+
+  report = """
+    {legend}
+    {marked_line}
+    {teal_line}
+
+    Map           5 x 3 cells of 500 m
+    Towers        2, with a range of 3600 m
+    Usable        11 of 15 (73.3%)
+    Best error    64.3 m at 1250,1250
+    Median error  75.5 m
+    Worst error   91.9 m at 250,1250
+
+    Study area    12 of 15 cells
+    Usable in it  8 of 12 (66.7%)
+    On target     3 of 12 (25.0%) within 70 m
+    {off_map_line}
+
+    """
+
   with_tool(() => {
     area = "--area '250,750 1750,750 1750,1250 3000,1250 3000,-400 250,-400'"
     command = "-t 250,750 -t 2100,100 {flat_valley} --zoom 20 --target 70 {area} -o map.ppm"
     expect run_command(command).exit_code == 0
     plain = saved_pixels(100, 60)
-    expect run_command("--show-area {command}") == CommandResult { stdout: cut_off_report }
+    expect run_command("--show-area {command}") == CommandResult { stdout: report }
     lined = saved_pixels(100, 60)
     expect lined.count(pixel => pixel == teal) == 252
     for at, pixel in plain {
@@ -1074,48 +1063,30 @@ test "the line is cut off at the border, and a tower on it keeps its whole mark"
   })
 }
 
-const outlined_choice_report = """
-  Colour       Expected error                    Cells  Share
-  #fffacd      up to 25 m                            3   3.8%
-  #fee696      up to 50 m                            6   7.5%
-  #fdc869      up to 75 m                           22  27.5%
-  #faa24b      up to 100 m                          18  22.5%
-  #f0783a      up to 125 m                          14  17.5%
-  #dc4c32      up to 150 m                           4   5.0%
-  #b82a30      up to 175 m                           0   0.0%
-  #88142e      up to 200 m                           1   1.3%
-  #480828      over 200 m                            0   0.0%
-  #3c6096 \\\\\\  best crossing below 30.0 degrees      9  11.3%
-  #aaaaaa ///  fewer than two towers reach           3   3.8%
-  A white dot in a black ring is a tower.
-  A teal line is the edge of the study area.
-
-  Map           10 x 8 cells of 400 m
-  Towers        4, with a range of 2400 m
-  Usable        68 of 80 (85.0%)
-  Best error    21.6 m at 2200,1000
-  Median error  77.6 m
-  Worst error   187.3 m at 2600,3000
-
-  Study area    34 of 80 cells
-  Usable in it  33 of 34 (97.1%)
-  On target     20 of 34 (58.8%) within 75 m
-
-  Rank  On target  Usable  Sites
-     1         20      33  1800,1100 2500,2900
-     2         17      33  1800,1100 3400,900
-     3         15      34  2500,2900 3400,900
-
-  """
-
 test "a choice's map has the same line as its sites get by -t" with scenarios {
+  report = """
+    {valley_legend}
+    {marked_line}
+    {teal_line}
+
+    {valley_summary}
+
+    Study area    34 of 80 cells
+    Usable in it  33 of 34 (97.1%)
+    On target     20 of 34 (58.8%) within 75 m
+
+    Rank  On target  Usable  Sites
+       1         20      33  1800,1100 2500,2900
+       2         17      33  1800,1100 3400,900
+       3         15      34  2500,2900 3400,900
+
+    """
+
   with_tool(() => {
-    masts = "-t 900,1700 -t 2000,700 --range 2400 --bearing-error 2 --grid 10x8 --cell-size 400"
     area = "--target 75 --area '200,200 1300,200 3900,2100 3900,2900 2900,2900 200,1100'"
-    command = "{masts} --seed 7 --zoom 20 {area} --show-area -o map.ppm"
+    command = "{valley} --zoom 20 {area} --show-area -o map.ppm"
     offered = "--candidate 2500,2900 --candidate 1800,1100 --candidate 3400,900"
-    expect run_command("{command} {offered} --choose 2")
-      == CommandResult { stdout: outlined_choice_report }
+    expect run_command("{command} {offered} --choose 2") == CommandResult { stdout: report }
     chosen = saved_pixels(200, 160)
     expect chosen.has(teal)
     expect run_command("{command} -t 1800,1100 -t 2500,2900").exit_code == 0
@@ -1168,126 +1139,95 @@ test "--show-area only adds teal and a line of the legend, and hides no cell" (
   })
 }
 
-const mostly_off_report = """
-  Colour       Expected error                    Cells  Share
-  #fffacd      up to 25 m                            0   0.0%
-  #fee696      up to 50 m                          170   2.1%
-  #fdc869      up to 75 m                        2,851  35.6%
-  #faa24b      up to 100 m                         927  11.6%
-  #f0783a      up to 125 m                         684   8.6%
-  #dc4c32      up to 150 m                         566   7.1%
-  #b82a30      up to 175 m                         326   4.1%
-  #88142e      up to 200 m                         272   3.4%
-  #480828      over 200 m                          108   1.4%
-  #3c6096 \\\\\\  best crossing below 30.0 degrees    337   4.2%
-  #aaaaaa ///  fewer than two towers reach       1,759  22.0%
-  A white dot in a black ring is a tower.
-
-  Map           100 x 80 cells of 25 m
-  Towers        3, with a range of 2400 m
-  Usable        5,904 of 8,000 (73.8%)
-  Best error    45.8 m at 2487.5,1487.5
-  Median error  74.3 m
-  Worst error   230.5 m at 262.5,1312.5
-
-  Study area    400 of 8,000 cells
-  Usable in it  400 of 400 (100.0%)
-  On target     400 of 400 (100.0%) within 75 m
-  The study area runs off the map, and only the part on the map is scored.
-
-  """
-
 test "a perfect score says that its study area runs off the map" with scenarios {
+  legend = legend_of(
+    cells: "0 170 2,851 927 684 566 326 272 108 337 1,759",
+    shares: "0.0 2.1 35.6 11.6 8.6 7.1 4.1 3.4 1.4 4.2 22.0",
+  )
+
+  report = """
+    {legend}
+    {marked_line}
+
+    Map           100 x 80 cells of 25 m
+    Towers        3, with a range of 2400 m
+    Usable        5,904 of 8,000 (73.8%)
+    Best error    45.8 m at 2487.5,1487.5
+    Median error  74.3 m
+    Worst error   230.5 m at 262.5,1312.5
+
+    Study area    400 of 8,000 cells
+    Usable in it  400 of 400 (100.0%)
+    On target     400 of 400 (100.0%) within 75 m
+    {off_map_line}
+
+    """
+
   with_tool(() => {
     area = "--target 75 --area '2000,1500 4500,1500 4500,3500 2000,3500'"
     expect run_command("{three_masts} --grid 100x80 {area} -o map.ppm")
-      == CommandResult { stdout: mostly_off_report }
+      == CommandResult { stdout: report }
   })
 }
-
-const barely_off_report = """
-  Colour       Expected error                    Cells  Share
-  #fffacd      up to 25 m                            3   3.8%
-  #fee696      up to 50 m                            6   7.5%
-  #fdc869      up to 75 m                           22  27.5%
-  #faa24b      up to 100 m                          18  22.5%
-  #f0783a      up to 125 m                          14  17.5%
-  #dc4c32      up to 150 m                           4   5.0%
-  #b82a30      up to 175 m                           0   0.0%
-  #88142e      up to 200 m                           1   1.3%
-  #480828      over 200 m                            0   0.0%
-  #3c6096 \\\\\\  best crossing below 30.0 degrees      9  11.3%
-  #aaaaaa ///  fewer than two towers reach           3   3.8%
-  A white dot in a black ring is a tower.
-
-  Map           10 x 8 cells of 400 m
-  Towers        4, with a range of 2400 m
-  Usable        68 of 80 (85.0%)
-  Best error    21.6 m at 2200,1000
-  Median error  77.6 m
-  Worst error   187.3 m at 2600,3000
-
-  Study area    36 of 80 cells
-  Usable in it  33 of 36 (91.7%)
-  On target     20 of 36 (55.6%) within 75 m
-  The study area runs off the map, and only the part on the map is scored.
-
-  Rank  On target  Usable  Sites
-     1         20      33  1800,1100 2500,2900
-     2         17      33  1800,1100 3400,900
-     3         15      36  2500,2900 3400,900
-
-  """
 
 test "so does a choice's, above the ranking, for a corner a millimetre off" with scenarios {
+  report = """
+    {valley_legend}
+    {marked_line}
+
+    {valley_summary}
+
+    Study area    36 of 80 cells
+    Usable in it  33 of 36 (91.7%)
+    On target     20 of 36 (55.6%) within 75 m
+    {off_map_line}
+
+    Rank  On target  Usable  Sites
+       1         20      33  1800,1100 2500,2900
+       2         17      33  1800,1100 3400,900
+       3         15      36  2500,2900 3400,900
+
+    """
+
   with_tool(() => {
-    masts = "-t 900,1700 -t 2000,700 --range 2400 --bearing-error 2 --grid 10x8 --cell-size 400"
     area = "--target 75 --area '200,200 1300,200 3900,2100 3900,3200.001 2900,2900 200,1100'"
     offered = "--candidate 2500,2900 --candidate 1800,1100 --candidate 3400,900"
-    expect run_command("{masts} --seed 7 {area} {offered} --choose 2 -o map.ppm")
-      == CommandResult { stdout: barely_off_report }
+    expect run_command("{valley} {area} {offered} --choose 2 -o map.ppm")
+      == CommandResult { stdout: report }
   })
 }
-
-const border_report = """
-  Colour       Expected error                    Cells   Share
-  #fffacd      up to 25 m                            0    0.0%
-  #fee696      up to 50 m                           18  100.0%
-  #fdc869      up to 75 m                            0    0.0%
-  #faa24b      up to 100 m                           0    0.0%
-  #f0783a      up to 125 m                           0    0.0%
-  #dc4c32      up to 150 m                           0    0.0%
-  #b82a30      up to 175 m                           0    0.0%
-  #88142e      up to 200 m                           0    0.0%
-  #480828      over 200 m                            0    0.0%
-  #3c6096 \\\\\\  best crossing below 30.0 degrees      0    0.0%
-  #aaaaaa ///  fewer than two towers reach           0    0.0%
-  A white dot in a black ring is a tower.
-
-  Map           6 x 3 cells of 33.3 m
-  Towers        2, with a range of 2400 m
-  Usable        18 of 18 (100.0%)
-  Best error    32.1 m at 116.55,83.25
-  Median error  32.3 m
-  Worst error   33.0 m at 16.65,16.65
-
-  Study area    18 of 18 cells
-  Usable in it  18 of 18 (100.0%)
-  On target     0 of 18 (0.0%) within 30 m
-
-  """
 
 // In floats, 6 * 33.3 is less than 199.8.
 test "an outline along the map's border isn't off it" with scenarios {
+  legend = legend_of(
+    cells: "0 18 0 0 0 0 0 0 0 0 0",
+    shares: "0.0 100.0 0.0 0.0 0.0 0.0 0.0 0.0 0.0 0.0 0.0",
+  )
+
+  report = """
+    {legend}
+    {marked_line}
+
+    Map           6 x 3 cells of 33.3 m
+    Towers        2, with a range of 2400 m
+    Usable        18 of 18 (100.0%)
+    Best error    32.1 m at 116.55,83.25
+    Median error  32.3 m
+    Worst error   33.0 m at 16.65,16.65
+
+    Study area    18 of 18 cells
+    Usable in it  18 of 18 (100.0%)
+    On target     0 of 18 (0.0%) within 30 m
+
+    """
+
   with_tool(() => {
     masts = "-t -400,-250 -t 600,-300 --range 2400 --bearing-error 2 --max-bias 0"
     area = "--target 30 --area '0,0 199.8,0 199.8,99.9 199.8,99.9 0,99.9 0,0'"
     expect run_command("{masts} --grid 6x3 --cell-size 33.3 {area} -o map.ppm")
-      == CommandResult { stdout: border_report }
+      == CommandResult { stdout: report }
   })
 }
-
-const off_map_line = "The study area runs off the map, and only the part on the map is scored."
 
 // Whether the warning is printed. If so, it has to be there once, directly under "On target".
 fn is_warned(command: Str) -> Bool {
@@ -1445,43 +1385,26 @@ test "any outline is refused if it's pasted again, unless it's all one spot" (
   with_tool(() => check_refusal("{six_cells} --target 75 --area '{pasted}'", repeats_an_edge))
 }
 
-const undrawn_report = """
-  Colour       Expected error                    Cells  Share
-  #fffacd      up to 25 m                            0   0.0%
-  #fee696      up to 50 m                            0   0.0%
-  #fdc869      up to 75 m                            0   0.0%
-  #faa24b      up to 100 m                           4  26.7%
-  #f0783a      up to 125 m                           2  13.3%
-  #dc4c32      up to 150 m                           4  26.7%
-  #b82a30      up to 175 m                           2  13.3%
-  #88142e      up to 200 m                           2  13.3%
-  #480828      over 200 m                            0   0.0%
-  #3c6096 \\\\\\  best crossing below 30.0 degrees      0   0.0%
-  #aaaaaa ///  fewer than two towers reach           1   6.7%
-  Towers aren't marked at zoom 1.
-  The study area isn't drawn at zoom 1.
-
-  Map           5 x 3 cells of 500 m
-  Towers        2, with a range of 3600 m
-  Usable        14 of 15 (93.3%)
-  Best error    85.7 m at 250,250
-  Median error  129.7 m
-  Worst error   189.7 m at 2250,750
-
-  Study area    8 of 15 cells
-  Usable in it  8 of 8 (100.0%)
-  On target     4 of 8 (50.0%) within 125 m
-
-  """
-
 test "the legend says that the study area isn't drawn at zoom 1" with scenarios {
+  report = """
+    {southern_legend}
+    {unmarked_line}
+    {undrawn_line}
+
+    {southern_summary}
+
+    Study area    8 of 15 cells
+    Usable in it  8 of 8 (100.0%)
+    On target     4 of 8 (50.0%) within 125 m
+
+    """
+
   with_tool(() => {
     // These two plots are joined by going out and back along an edge.
     west = "900,100 900,900 100,900 100,100 900,100"
     east = "1600,100 2400,100 2400,900 1600,900 1600,100"
     command = "{southern_masts} {flat_valley} --zoom 1 --area '{west} {east}'"
-    expect run_command("{command} --show-area -o map.ppm")
-      == CommandResult { stdout: undrawn_report }
+    expect run_command("{command} --show-area -o map.ppm") == CommandResult { stdout: report }
     expect not saved_pixels(5, 3).has(teal)
   })
 }
