@@ -3,21 +3,17 @@ import codec
 import file_details
 import extra/perlin
 import server/scenarios { CommandResult, check_all_or_nothing, read_file_bytes, run_command }
-
-const layout = "-t 250,150 -t 650,150 --range 500 --bearing-error 2 --grid 10x7 --cell-size 100"
+import ./end_to_end/commands {
+  Offers, Plan, Small, Step, candidates_in_line, flat_valley, four_cells, given_as, layout,
+  layout_with, six_cells, southern_masts, three_masts, two_masts, valley,
+}
+import ./end_to_end/expected {
+  black, legend_of, line_colours, marked_line, off_map_line, southern_legend, southern_summary,
+  teal, teal_line, undrawn_line, unmarked_line, valley_legend, valley_summary, white,
+}
 
 fn with_tool(scene: fn()) {
   scenarios.run(main, autostart: false, files: [("old.ppm", "an earlier map")], scene)
-}
-
-// Adds the options in `more` to `layout`. Each but -t takes the place of any with the same name.
-fn layout_with(more: Str) -> Text {
-  var command = ""
-  for option in layout.words().list().chunks(2) {
-    if option[0] == "-t" or not more.words().has(option[0]) { command.add("{option.join(" ")} ") }
-  }
-
-  command + more
 }
 
 fn map_with(more: Str) -> List<u8> {
@@ -34,10 +30,6 @@ fn saved_pixels(width: Int, height: Int) -> List<Text> {
   expect pixels.size == 3 * width * height
   pixels.chunks(3).map(rgb => codec.hex(rgb))
 }
-
-const teal = "00a8a0"
-const white = "ffffff"
-const black = "000000"
 
 // Returns each file's name and bytes.
 fn all_files() -> Map<Text, List<u8>> { scenarios.main_host().edit_disk(disk => copy disk.files) }
@@ -57,9 +49,6 @@ fn refusal_of(command: Str) -> Text {
 fn check_refusal(command: Str, reason: Str) {
   for file in ["old.ppm", "new.ppm"] { expect refusal_of("{command} -o {file}") == reason }
 }
-
-const three_masts = "-t 1500,1200 -t 3300,1300 -t 2400,2400 --range 2400 --bearing-error 2"
-const six_cells = "-t 0,0 -t 1100,0 --range 2400 --bearing-error 2 --grid 3x2 --cell-size 500"
 
 test "the file has as many pixel bytes as its header promises" with scenarios {
   (columns, rows, zoom) = each((1, 1, 1), (10, 7, 4), (3, 11, 2))
@@ -130,9 +119,6 @@ test "a range for each tower is refused" with scenarios {
     check_refusal("{masts} --bearing-error 2 --grid 200x150 --seed 7", "--range was given twice")
   })
 }
-
-const two_masts = "-t 0,0 --tower 1100,0 --range 2400 --bearing-error 2"
-const four_cells = "--grid 2x2 --cell-size 500 --max-bias 0"
 
 test "a second seed, file or bearing error is refused, and no map is saved" with scenarios {
   error_for_each = "-t 0,0 --bearing-error 5 -t 1100,0 --bearing-error 1"
@@ -326,53 +312,6 @@ test "whatever fails, the file is the old map or the whole new one" with scenari
   with_tool(() => check_all_or_nothing("{layout} --zoom 1 -o old.ppm"))
 }
 
-const marked_line = "A white dot in a black ring is a tower."
-const unmarked_line = "Towers aren't marked at zoom 1."
-const teal_line = "A teal line is the edge of the study area."
-const undrawn_line = "The study area isn't drawn at zoom 1."
-const off_map_line = "The study area runs off the map, and only the part on the map is scored."
-
-// The colours that each line of the legend stands for, starting with the one that it prints.
-const line_colours: List<List<Text>> = [
-  ["fffacd"],
-  ["fee696"],
-  ["fdc869"],
-  ["faa24b"],
-  ["f0783a"],
-  ["dc4c32"],
-  ["b82a30"],
-  ["88142e"],
-  ["480828"],
-  ["3c6096", "bed2eb"],
-  ["aaaaaa", "e8e8e8"],
-]
-
-// Returns the legend's table, without its last line break. `cells` and `shares` each have a number
-// for each of its lines: the nine shades, and then the two hatchings.
-fn legend_of(cells: Str, shares: Str, band_width: F64 = 25.0, min_angle: Str = "30.0") -> Text {
-  longest_label = "best crossing below {min_angle} degrees"
-  var rows: List<List<Text>> = [["Colour", "Expected error", "Cells", "Share"]]
-  for line, colours in line_colours {
-    (stripes, label) = match line {
-      0..=7 => ("", "up to {F64(line + 1) * band_width} m")
-      8 => ("", "over {8.0 * band_width} m")
-      9 => (`\\\`, longest_label)
-      else => ("///", "fewer than two towers reach")
-    }
-
-    (count, share) = (cells.words().list()[line], shares.words().list()[line])
-    rows.push(["#{colours[0]} {stripes}", label, count, "{share}%"])
-  }
-
-  share_width = if shares.contains("100.0") { 6 } else { 5 }
-  lines = rows.map(row => {
-    words = "{row[0].pad_end(11)}  {row[1].pad_end(longest_label.size)}"
-    "{words}  {row[2].pad_start(5)}  {row[3].pad_start(share_width)}"
-  })
-
-  lines.join("\n")
-}
-
 // This one is written out in full, and the others are made by `legend_of`.
 const flat_report = """
   Colour       Expected error                    Cells  Share
@@ -526,38 +465,6 @@ test "parallel bearings have an unbounded error on a slanting baseline too" with
   })
 }
 
-// Towers stand at multiples of 50 m, so they often share a spot, line up, stand on a cell's centre
-// or are exactly their range from one.
-type Step = Int where -2 <= it <= 12
-type Steps = List<(Step, Step)> where it.size <= 6
-type Small = Int where 1 <= it <= 6
-type Tenths = Int where 0 <= it <= 900
-
-data Plan {
-  towers: Steps,
-  columns: Small,
-  rows: Small,
-  zoom: Small,
-  range_hundreds: Small,
-  bearing_error: Small,
-  band_metres: Small,
-  threshold: Tenths,
-  hills_seed: u64?,
-}
-
-fn Plan.range(self) -> Int { 150 + 100 * @range_hundreds }
-
-fn Plan.command(self) -> Text {
-  towers = @towers.map(((x, y)) => "-t {50 * x},{50 * y}").join(" ")
-  hills = if @hills_seed is some(seed) { "--seed {seed} --max-bias 7" } else { "--max-bias 0" }
-  [
-    "{towers} {hills} --hill-size 400 --range {@range()} --bearing-error {@bearing_error}",
-    "--grid {@columns}x{@rows} --cell-size 100 --zoom {@zoom} --band-width {@band_metres}",
-    "--min-angle {F64(@threshold) / 10.0} -o map.ppm",
-  ].join(" ")
-}
-
-// The rest is a model of the whole program. It follows README.md, and calls none of the real code.
 // The angles are in radians.
 data Sighting { distance: F64, direction: F64, bias: F64 }
 
@@ -776,25 +683,6 @@ test "a malformed area is refused" with scenarios {
   with_tool(() => check_refusal("{six_cells} --target 75 --area '{outline}'", reason))
 }
 
-// These are the towers that stand in README.md's valley, and what's printed of the map once
-// 1800,1100 and 2500,2900 have joined them.
-const valley =
-  "-t 900,1700 -t 2000,700 --range 2400 --bearing-error 2 --grid 10x8 --cell-size 400 --seed 7"
-
-const valley_legend = legend_of(
-  cells: "3 6 22 18 14 4 0 1 0 9 3",
-  shares: "3.8 7.5 27.5 22.5 17.5 5.0 0.0 1.3 0.0 11.3 3.8",
-)
-
-const valley_summary = """
-  Map           10 x 8 cells of 400 m
-  Towers        4, with a range of 2400 m
-  Usable        68 of 80 (85.0%)
-  Best error    21.6 m at 2200,1000
-  Median error  77.6 m
-  Worst error   187.3 m at 2600,3000
-  """
-
 test "two of six candidates are chosen, in whatever order they're given" with scenarios {
   sites = "2500,2900 1800,1100 2600,500 300,2000 1000,1100 3400,900".words().list()
   offered = each(sites, sites.reversed()).map(site => "--candidate {site}").join(" ")
@@ -861,10 +749,6 @@ test "with nothing on target, choices are ranked by usable cells and then by sit
   })
 }
 
-fn candidates_in_line(count: Int) -> Text {
-  List.filled_by(count, at => "--candidate {at},9").join(" ")
-}
-
 test "a choice that can't be made is refused" with scenarios {
   pair = "--candidate 1000,40 --candidate 900,100"
   too_many = "--choose is more than the number of --candidate sites"
@@ -911,10 +795,7 @@ test "the ranking groups large counts, and keeps sites a micrometre apart" with 
   })
 }
 
-type Offers = List<(Step, Step)> where 1 <= it.size <= 4
 type Metres = Int where 1 <= it <= 60
-
-fn given_as(option: Str, sites: [Str]) -> Text { sites.map(site => "{option} {site}").join(" ") }
 
 // Returns the first number on the line that starts with `label`.
 fn count_after(label: Str, printed: Str) -> Text {
@@ -957,23 +838,6 @@ test "a choice gives the same map and counts as its sites do by -t" (
     }
   })
 }
-
-const flat_valley = "--range 3600 --bearing-error 2 --grid 5x3 --cell-size 500 --max-bias 0"
-const southern_masts = "-t -1100,-300 -t 1400,-1200 --target 125"
-
-const southern_legend = legend_of(
-  cells: "0 0 0 4 2 4 2 2 0 0 1",
-  shares: "0.0 0.0 0.0 26.7 13.3 26.7 13.3 13.3 0.0 0.0 6.7",
-)
-
-const southern_summary = """
-  Map           5 x 3 cells of 500 m
-  Towers        2, with a range of 3600 m
-  Usable        14 of 15 (93.3%)
-  Best error    85.7 m at 250,250
-  Median error  129.7 m
-  Worst error   189.7 m at 2250,750
-  """
 
 test "--show-area draws the outline in teal, and the legend says so" with scenarios {
   with_tool(() => {
