@@ -1,11 +1,10 @@
 // These tests run the real main on a simulated machine.
 import codec
-import file_details
 import extra/perlin
-import server/scenarios { CommandResult, check_all_or_nothing, read_file_bytes, run_command }
+import server/scenarios { CommandResult, read_file_bytes, run_command }
 import ./end_to_end/commands {
   Offers, Plan, Small, Step, candidates_in_line, flat_valley, four_cells, given_as, layout,
-  layout_with, southern_masts, three_masts, two_masts, valley,
+  southern_masts, three_masts, two_masts, valley,
 }
 import ./end_to_end/expected {
   black, legend_of, line_colours, marked_line, off_map_line, southern_legend, southern_summary,
@@ -17,15 +16,10 @@ pub fn with_tool(scene: fn()) {
   scenarios.run(main, autostart: false, files: [("old.ppm", "an earlier map")], scene)
 }
 
-fn map_with(more: Str) -> List<u8> {
-  expect run_command("{layout_with(more)} -o map.ppm").exit_code == 0
-  saved_map()
-}
-
-fn saved_map() -> List<u8> { read_file_bytes("map.ppm") else panic("no map was saved") }
+pub fn saved_map() -> List<u8> { read_file_bytes("map.ppm") else panic("no map was saved") }
 
 // Returns each pixel as six hex digits. The map has to have this size, and no other bytes.
-fn saved_pixels(width: Int, height: Int) -> List<Text> {
+pub fn saved_pixels(width: Int, height: Int) -> List<Text> {
   saved = saved_map()
   pixels = saved.strip_prefix("P6\n{width} {height}\n255\n") else panic("the header is wrong")
   expect pixels.size == 3 * width * height
@@ -33,7 +27,9 @@ fn saved_pixels(width: Int, height: Int) -> List<Text> {
 }
 
 // Returns each file's name and bytes.
-fn all_files() -> Map<Text, List<u8>> { scenarios.main_host().edit_disk(disk => copy disk.files) }
+pub fn all_files() -> Map<Text, List<u8>> {
+  scenarios.main_host().edit_disk(disk => copy disk.files)
+}
 
 // Runs a command that has to be refused, and returns the reason that it gives. A refusal exits with
 // 2, prints nothing else, changes no file and adds none.
@@ -49,119 +45,6 @@ pub fn refusal_of(command: Str) -> Text {
 // The command has no -o, and is tried on a file that exists and on one that doesn't.
 pub fn check_refusal(command: Str, reason: Str) {
   for file in ["old.ppm", "new.ppm"] { expect refusal_of("{command} -o {file}") == reason }
-}
-
-test "the file has as many pixel bytes as its header promises" with scenarios {
-  (columns, rows, zoom) = each((1, 1, 1), (10, 7, 4), (3, 11, 2))
-  with_tool(() => {
-    _ = map_with("--grid {columns}x{rows} --zoom {zoom}")
-    expect saved_pixels(columns * zoom, rows * zoom).size == columns * rows * zoom * zoom
-  })
-}
-
-test "the same options give the same file, and each option changes it" with scenarios {
-  with_tool(() => {
-    first = map_with("--band-width 5")
-    expect map_with("--band-width 5") == first
-    expect map_with("--band-width 10") != first
-    for change in [
-      "-t 450,600", "--range 400", "--bearing-error 1", "--cell-size 80", "--min-angle 60.5",
-      "--max-bias 0", "--hill-size 300", "--seed 1",
-    ] {
-      expect map_with("--band-width 5 {change}") != first
-    }
-  })
-}
-
-// The one cell's centre is at (50, 50), where these two bearings cross at 45 degrees.
-test "--min-angle is read to a tenth of a degree" with scenarios {
-  with_tool(() => {
-    pair = "-t 50,-50 -t -50,-50 --range 500 --bearing-error 2 --max-bias 0"
-    for (angle, colour) in [("45", "fffacd"), ("45.1", "3c6096")] {
-      _ = run_command("{pair} --grid 1x1 --cell-size 100 --zoom 1 --min-angle {angle} -o map.ppm")
-      expect saved_pixels(1, 1) == [colour]
-    }
-  })
-}
-
-// A NaN in a bearing or an error would panic.
-test "the ends of every option's range give a map" with scenarios {
-  towers = "-t -1e9,1e9 -t 1e9,0 -t 0,1e9 -t 0,0 -t 0.0005,0.0005 -t 0.0005000000000000001,0.0005"
-  with_tool(() => {
-    for cell_size in ["0.001", "1e9"] {
-      for hills in ["0", "1e-321", "90 --hill-size 0.001", "90 --hill-size 1e9"] {
-        for rest in ["0 --min-angle 0 --band-width 0.001", "90 --min-angle 90 --band-width 1e9"] {
-          more = "--cell-size {cell_size} --max-bias {hills} --bearing-error {rest}"
-          expect map_with("{towers} --range 1e9 --grid 2x2 --zoom 1 {more}").size == 11 + 12
-        }
-      }
-    }
-  })
-}
-
-test "a map that can't be saved exits with 1" with scenarios {
-  with_tool(() => {
-    expect run_command("{layout} -o missing/map.ppm") == CommandResult {
-      exit_code: 1,
-      stderr: "fixmap: \"missing/map.ppm\": no such file or folder\n",
-    }
-  })
-}
-
-test "a missing folder is reported without first choosing 10 of 20 on a fine grid" with scenarios {
-  sites = List.filled_by(20, at => "{(at + 1) * 1777 % 5000},{(at + 1) * (at + 1) * 613 % 3750}")
-  offered = given_as("--candidate", sites.map(site => site[..]))
-  fine = "-t 2500,1900 --range 9000 --bearing-error 2 --grid 1000x750 --cell-size 5 --target 40"
-  with_tool(() => {
-    ran = run_command("{fine} {offered} --choose 10 -o missing/map.ppm")
-    expect ran.exit_code == 1 and ran.stdout == "" and ran.stderr.contains("no such file or folder")
-  })
-}
-
-table BadOut     | path: Str         | reason: Str {
-  missing_folder | "missing/map.ppm" | "no such file or folder"
-  below_a_file   | "old.ppm/map.ppm" | "it isn't a folder"
-  folder         | "locked"          | "it's a folder"
-  locked_folder  | "locked/map.ppm"  | "access is denied"
-  read_only_file | "old.ppm"         | "access is denied"
-}
-
-test "a file that can't be made exits with 1, or 2 if an option is wrong, and adds none"
-    with scenarios {
-  out = each(BadOut.all)
-  with_tool(() => {
-    scenarios.main_host().run_function(() => {
-      file_details.make_folder("locked", 0o555)
-      file_details.chmod("old.ppm", 0o444)
-    })
-
-    before = all_files()
-    for more in ["", "--target 75 --candidate 1,1 --candidate 299,1 --choose 1"] {
-      expect run_command("{layout} {more} -o {out.path}")
-        == CommandResult { exit_code: 1, stderr: "fixmap: \"{out.path}\": {out.reason}\n" }
-    }
-
-    for wrong in ["--zoom 0", "--seed 1 --seed 2", "--target 75 --area '0,0 9,0 0,9'"] {
-      _ = refusal_of("{layout} {wrong} -o {out.path}")
-    }
-
-    expect all_files() == before
-  })
-}
-
-test "a disk that fills up during the save exits with 1, and keeps the old map" with scenarios {
-  name = each("old.ppm", "new.ppm")
-  with_tool(() => {
-    scenarios.main_host().edit_disk(disk => disk.free_bytes = 100)
-    before = all_files()
-    ran = run_command("{layout} -o {name}")
-    expect ran == CommandResult { exit_code: 1, stderr: "fixmap: \"{name}\": the disk is full\n" }
-    expect all_files() == before
-  })
-}
-
-test "whatever fails, the file is the old map or the whole new one" with scenarios {
-  with_tool(() => check_all_or_nothing("{layout} --zoom 1 -o old.ppm"))
 }
 
 // This one is written out in full, and the others are made by `legend_of`.
@@ -279,41 +162,6 @@ test "a layout with no usable cell has no errors to summarise" with scenarios {
   with_tool(() => {
     ran = run_command("{towers} --range 500 --bearing-error 2 --grid 10x7 -o map.ppm")
     expect ran.exit_code == 0 and ran.stdout.ends_with("Usable  0 of 70 (0.0%)\n")
-  })
-}
-
-test "with a threshold of 0, the baseline is shaded and its error is unbounded" with scenarios {
-  with_tool(() => {
-    ran = run_command("{layout} --min-angle 0 --max-bias 0 -o map.ppm")
-    expect ran.stdout.contains("Usable        30 of 70")
-    expect ran.stdout.contains("Worst error   unbounded at 750,150")
-  })
-}
-
-// A float can't hold the decimals in the next three tests.
-test "a tower on a cell's centre has no bearing there, whatever the cell's size" with scenarios {
-  with_tool(() => {
-    pair = "-t 18.45,6.15 -t 18.45,900 --range 2400 --bearing-error 2"
-    ran = run_command("{pair} --grid 2x1 --cell-size 12.3 -o map.ppm")
-    expect ran.stdout.contains("Usable        1 of 2")
-    expect ran.stdout.ends_with("Worst error   32.9 m at 6.15,6.15\n")
-  })
-}
-
-test "a tower reaches a cell at exactly its range, and not a micrometre further" with scenarios {
-  (range, usable) = each(("1012.4", 1), ("1012.399999", 0))
-  with_tool(() => {
-    pair = "-t 1024.9,12.5 -t 12.5,500 --range {range} --bearing-error 2"
-    expect run_command("{pair} --grid 1x1 -o map.ppm").stdout.contains(" {usable} of 1 ")
-  })
-}
-
-test "parallel bearings have an unbounded error on a slanting baseline too" with scenarios {
-  bearing_error = each(0, 2)
-  with_tool(() => {
-    pair = "-t 112.6,312.8 -t 312.8,913.4 --range 2400 --bearing-error {bearing_error}"
-    ran = run_command("{pair} --max-bias 0 --min-angle 0 --grid 1x1 -o map.ppm")
-    expect ran.stdout.ends_with("Worst error   unbounded at 12.5,12.5\n")
   })
 }
 
