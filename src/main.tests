@@ -1,10 +1,7 @@
-// These tests run the real main on a simulated machine.
+// Runs the real main on a simulated machine, for the tests in end_to_end/, and reads what it
+// leaves.
 import codec
-import server/scenarios { CommandResult, read_file_bytes, run_command }
-import ./end_to_end/commands {
-  Offers, Plan, Small, Step, candidates_in_line, given_as, layout, valley,
-}
-import ./end_to_end/expected { legend_of, marked_line, valley_legend, valley_summary }
+import server/scenarios { read_file_bytes, run_command }
 
 pub fn with_tool(scene: fn()) {
   scenarios.run(main, autostart: false, files: [("old.ppm", "an earlier map")], scene)
@@ -41,133 +38,8 @@ pub fn check_refusal(command: Str, reason: Str) {
   for file in ["old.ppm", "new.ppm"] { expect refusal_of("{command} -o {file}") == reason }
 }
 
-test "two of six candidates are chosen, in whatever order they're given" with scenarios {
-  sites = "2500,2900 1800,1100 2600,500 300,2000 1000,1100 3400,900".words().list()
-  offered = each(sites, sites.reversed()).map(site => "--candidate {site}").join(" ")
-  report = """
-    {valley_legend}
-    {marked_line}
-
-    {valley_summary}
-
-    Study area    34 of 80 cells
-    Usable in it  33 of 34 (97.1%)
-    On target     20 of 34 (58.8%) within 75 m
-
-    Rank  On target  Usable  Sites
-       1         20      33  1800,1100 2500,2900
-       2         19      33  1000,1100 3400,900
-       3         18      33  1000,1100 2500,2900
-       4         18      29  300,2000 1000,1100
-       5         17      33  1800,1100 3400,900
-
-    """
-
-  with_tool(() => {
-    area = "--target 75 --area '200,200 1300,200 3900,2100 3900,2900 2900,2900 200,1100'"
-    expect run_command("{valley} {area} {offered} --choose 2 -o map.ppm")
-      == CommandResult { stdout: report }
-  })
-}
-
-test "with nothing on target, choices are ranked by usable cells and then by sites" with scenarios {
-  legend = legend_of(
-    cells: "0 2 2 2 0 0 0 0 0 0 0",
-    shares: "0.0 33.3 33.3 33.3 0.0 0.0 0.0 0.0 0.0 0.0 0.0",
-  )
-
-  report = """
-    {legend}
-    {marked_line}
-
-    Map           3 x 2 cells of 500 m
-    Towers        2, with a range of 2400 m
-    Usable        6 of 6 (100.0%)
-    Best error    33.4 m at 750,250
-    Median error  52.4 m
-    Worst error   88.6 m at 1250,750
-
-    Study area    6 of 6 cells
-    Usable in it  6 of 6 (100.0%)
-    On target     0 of 6 (0.0%) within 5 m
-
-    Rank  On target  Usable  Sites
-       1          0       6  1000,-20.5
-       2          0       5  900,100
-       3          0       5  1000,40
-       4          0       0  -9000,0
-
-    """
-
-  with_tool(() => {
-    mast = "-t 0,0 --range 2400 --bearing-error 2 --grid 3x2 --cell-size 500 --max-bias 0"
-    offered = "--candidate 1000,40 --candidate -9000,0 --candidate 1000,-20.5 --candidate 900,100"
-    expect run_command("{mast} --target 5 {offered} --choose 1 -o map.ppm")
-      == CommandResult { stdout: report }
-  })
-}
-
-test "twenty candidates can all be chosen, and towers may still share a spot" with scenarios {
-  with_tool(() => {
-    ran = run_command(
-      "{layout} -t 250,150 --target 9 {candidates_in_line(20)} --choose 20 -o map.ppm"
-    )
-    expect ran.exit_code == 0 and ran.stdout.contains(" 23, with a range of ")
-  })
-}
-
-test "the ranking groups large counts, and keeps sites a micrometre apart" with scenarios {
-  with_tool(() => {
-    mast = "-t -500,500 --range 9000 --bearing-error 2 --min-angle 0 --grid 40x30 --zoom 1"
-    offered = "--candidate 0.000001,-900 --candidate -0,-900 --choose 1"
-    expect run_command("{mast} --target 1e9 {offered} -o map.ppm").stdout.lines().last_items(3) == [
-      "Rank  On target  Usable  Sites",
-      "   1      1,200   1,200  0,-900",
-      "   2      1,200   1,200  0.000001,-900",
-    ]
-  })
-}
-
-type Metres = Int where 1 <= it <= 60
-
 // Returns the first number on the line that starts with `label`.
 pub fn count_after(label: Str, printed: Str) -> Text {
   (_, some(rest)) = printed.cut_text("\n{label}") else panic("the line is missing")
   rest.words().first() else panic("the line has no count")
-}
-
-test "a choice gives the same map and counts as its sites do by -t" (
-  plan: Plan,
-  offers: Offers,
-  drawn_count: Small,
-  target: Metres,
-  corners: ((Step, Step), (Step, Step))?,
-) with scenarios {
-  // A candidate that shares a spot is refused, so each one is nudged off the towers and the others.
-  sites = List.filled_by(offers.size, at => "{50 * offers[at].0}.{at + 1},{50 * offers[at].1}")
-  count = min(drawn_count, sites.size)
-  area = corners.map(((a, b)) => "--area '50,50 {50 * a.0},{50 * a.1} {50 * b.0},{50 * b.1}'")
-  scoring = "{plan.command()} --target {target} {area else ""}"
-  with_tool(() => {
-    offered = given_as("--candidate", sites.map(site => site[..]))
-    printed = run_command("{scoring} {offered} --choose {count}").stdout
-    saved = saved_map()
-    (top, some(ranks)) =
-      printed.cut_text("\nRank  On target  Usable  Sites\n") else panic("there's no ranking")
-
-    for at, line in ranks.lines() {
-      words = line.words().list()
-      expect words[0] == "{at + 1}" and words.size == 3 + count
-      masts = given_as("-t", words[3..])
-      scored = run_command("{masts} {scoring}").stdout
-      expect words[1] == count_after("On target", scored)
-      expect words[2] == count_after("Usable in it", scored)
-      if at > 0 { continue }
-
-      expect top == scored
-      plain = run_command("{masts} {plan.command()}")
-      expect top.starts_with("{plain.stdout}\nStudy area")
-      expect saved_map() == saved
-    }
-  })
 }
