@@ -25,7 +25,7 @@ test "a centre exactly a pixel away is on the line, and one a micrometre further
 }
 
 // These edges rise by 3 in 4, so two centres on each side are exactly a pixel from them.
-test "that holds beside the longest edges too" {
+test "beside the longest edges, the line still reaches exactly a pixel" {
   (y, far) = (2_500_000, 200_000_000 * metre)
   expect drawn([(3_500_000 - 4 * far, y - 3 * far), (3_500_000 + 4 * far, y + 3 * far)])
     == ["....###", "...####", "..###..", "####...", "###...."]

@@ -53,7 +53,7 @@ test "no point is lost or counted twice at the end of a block" {
   check_every_choice(site, candidates, each(0, 1, 63, 64, 65, 128, 129), each(30.0, F64.infinity()))
 }
 
-test "an error of exactly the limit counts" {
+test "a point whose error is exactly the limit counts as fixed" {
   (site, candidates) = (site_of([], 300, 7), towers_at([(0, 0), (4, 0)]))
   point = vec2(300.0, 400.0)
   :usable(error) = Site { ..site, towers: candidates }.quality_at(point) else panic("it's hatched")

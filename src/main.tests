@@ -1,5 +1,4 @@
-// Runs the real main on a simulated machine, for the tests in end_to_end/, and reads what it
-// leaves.
+// Helpers for the tests in end_to_end/, which run the real main on a simulated machine.
 import codec
 import server/scenarios { read_file_bytes, run_command }
 

@@ -85,7 +85,7 @@ test "the legend says that towers aren't marked at zoom 1, and only there" with 
   })
 }
 
-test "it says so at zoom 1 with no towers too" with scenarios {
+test "the legend says that towers aren't marked at zoom 1, even if there are none" with scenarios {
   legend = legend_of(
     cells: "0 0 0 0 0 0 0 0 0 0 4",
     shares: "0.0 0.0 0.0 0.0 0.0 0.0 0.0 0.0 0.0 0.0 100.0",

@@ -109,7 +109,7 @@ test "the map, the legend and the summary agree with a plain model" (plan: Plan)
   with_tool(() => check_against_model(plan))
 }
 
-test "so do those of a map with every kind of cell" with scenarios {
+test "a map with every kind of cell agrees with the plain model" with scenarios {
   plan = Plan {
     towers: [(1, 1), (7, 2), (4, 6), (12, 1)],
     columns: 6,

@@ -90,7 +90,7 @@ table Option    | long: Str         | first: Str        | second: Str | short: S
   out           | "--out"           | "old.ppm"         | "new.ppm"   | "-o"
 }
 
-test "the table of options has all those in --help" with scenarios {
+test "the table of options to repeat has all those in --help" with scenarios {
   with_tool(() => {
     names = run_command("--help").stdout.words().filter(word => word.starts_with("--"))
     expect names == Option.all.map(option => option.long) + ["--help"]

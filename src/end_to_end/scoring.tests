@@ -108,7 +108,7 @@ test "a perfect score says that its study area runs off the map" with scenarios 
   })
 }
 
-test "so does a choice's, above the ranking, for a corner a millimetre off" with scenarios {
+test "a corner a millimetre off the map gets the warning, above the ranking" with scenarios {
   report = """
     {valley_legend}
     {marked_line}
@@ -194,7 +194,7 @@ fn Near.is_outside(self) -> Bool {
   (@halves == 0 and @fifths <= -3) or (@halves == 2 and @fifths >= 3)
 }
 
-test "the warning is printed just when a corner is off the map, to the nearest micrometre" (
+test "the off-map warning is printed just when a corner is off, to the nearest micrometre" (
   corners: NearCorners,
   columns: Small,
   rows: Small,
@@ -234,7 +234,7 @@ test "a corner on a border that's halfway between two micrometres isn't off the 
   })
 }
 
-test "with no warning, a map that's larger on every side has no more of the study area" (
+test "with no off-map warning, a map that's larger on every side has no more of the area" (
   columns: Small,
   rows: Small,
   corner: (Step, Step),
