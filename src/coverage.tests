@@ -1,24 +1,10 @@
 import vectors { vec2 }
 import ./fix { Crossing }
-import ./site { Terrain }
+import ./samples { hills, site_of, tower_at }
 
 // With so few spots, masts often share one, line up, or stand on a point.
 type Step = Int where 0 <= it <= 6
 type Masts = List<(Step, Step)> where it.size <= 4
-
-fn towers_at(masts: [(Step, Step)]) -> List<Tower> {
-  masts.map(((x, y)) => Tower { x: F64(200 * x), y: F64(200 * y) })
-}
-
-fn site_of(masts: [(Step, Step)], threshold: Crossing, seed: u64?) -> Site {
-  terrain = Terrain {
-    seed: seed else 0,
-    max_bias: if seed is none { 0.0 } else { 5.0 },
-    hill_size: 700.0,
-  }
-
-  Site { towers: towers_at(masts), range: 1000.0, bearing_error: 2.0, threshold, terrain }
-}
 
 fn check_every_choice(site: Site, candidates: [Tower], point_count: Int, limit: F64) {
   points = List.filled_by(point_count, at => vec2(F64(at % 13 * 100), F64(at / 13 * 100)))
@@ -44,17 +30,21 @@ test "every choice fixes the points that a survey of it would" (
   metres: u8?,
 ) {
   limit = metres.map(n => F64(n)) else F64.infinity()
-  check_every_choice(site_of(masts, threshold, seed), towers_at(offered), 70, limit)
+  towers = masts.map(spot => tower_at(spot, 200))
+  site = site_of(towers, hills(seed, 5.0, 700.0), threshold: threshold)
+  check_every_choice(site, offered.map(spot => tower_at(spot, 200)), 70, limit)
 }
 
 test "no point is lost or counted twice at the end of a block" {
-  site = site_of(each([], [(1, 1), (5, 2)]), each(0, 300), 7)
-  candidates = towers_at([(0, 3), (3, 3), (6, 4)])
+  towers = [tower_at((1, 1), 200), tower_at((5, 2), 200)].first_items(each(0, 2))
+  site = site_of(towers, hills(7, 5.0, 700.0), threshold: each(0, 300))
+  candidates = [(0, 3), (3, 3), (6, 4)].map(spot => tower_at(spot, 200))
   check_every_choice(site, candidates, each(0, 1, 63, 64, 65, 128, 129), each(30.0, F64.infinity()))
 }
 
 test "a point whose error is exactly the limit counts as fixed" {
-  (site, candidates) = (site_of([], 300, 7), towers_at([(0, 0), (4, 0)]))
+  site = site_of([], hills(7, 5.0, 700.0))
+  candidates = [tower_at((0, 0)), tower_at((800, 0))]
   point = vec2(300.0, 400.0)
   :usable(error) = Site { ..site, towers: candidates }.quality_at(point) else panic("it's hatched")
   expect Coverage(site, candidates, [point], error).count([0, 1]) == 1

@@ -1,15 +1,8 @@
-import ./site { Site, Terrain }
+import ./samples { hills, site_of, tower_at }
+import ./site { Site }
 
 const bands = Bands { width: 10.0 }
-
-const valley = Site {
-  towers: [Tower { x: 250.0, y: 150.0 }, Tower { x: 650.0, y: 150.0 }],
-  range: 500.0,
-  bearing_error: 2.0,
-  threshold: 300,
-  terrain: Terrain { seed: 1, max_bias: 3.0, hill_size: 1000.0 },
-}
-
+const valley = site_of([tower_at((250, 150)), tower_at((650, 150))], hills(1), range: 500.0)
 const grid = Grid { columns: 10, rows: 7, cell_size: 100.0 }
 
 // Returns the colours in one cell's square.
@@ -82,7 +75,7 @@ type Metres = Int where -10 <= it <= 50
 
 // The claim on `draw` works in pixels and floats, as the code does. This works in whole metres.
 test "each tower's mark is centred on its place in metres" (places: List<(Metres, Metres)>) {
-  towers = places.map(((x, y)) => Tower { x: F64(x), y: F64(y) })
+  towers = places.map(spot => tower_at(spot))
   image = draw(Survey(valley, Grid { columns: 5, rows: 3, cell_size: 8.0 }), towers, bands, 8)
   for at, pixel in image.pixels {
     (west, north) = (at % 40, 24 - at / 40)
@@ -145,7 +138,7 @@ test "whatever the line covers, every cell still shows, and nothing else changes
   zoom: SmallZoom,
 ) {
   map = Survey(valley, Grid { columns: 5, rows: 3, cell_size: 100.0 })
-  towers = places.map(((x, y)) => Tower { x: F64(12 * x), y: F64(12 * y) })
+  towers = places.map(spot => tower_at(spot, 12))
   line = List.filled_by(15 * zoom * zoom, at => not gaps.has(u8(at)))
   (plain, marked) = (draw(map, [], bands, zoom), draw(map, towers, bands, zoom))
   lined = draw(map, towers, bands, zoom, line)

@@ -1,7 +1,6 @@
 import ./fix { Crossing }
-import ./site { Terrain }
+import ./samples { flat, hills, site_of, tower_at }
 
-const flat = Terrain { seed: 0, max_bias: 0.0, hill_size: 1000.0 }
 const small_grid = Grid { columns: 4, rows: 3, cell_size: 200.0 }
 
 test "the combinations are as many as they should be, and all different" {
@@ -14,7 +13,7 @@ test "ties are broken by the sites' numbers, and minus zero is zero" {
   candidates = [(10.0, 0.0), (9.0, 0.0), (-0.0, 7.0), (0.0, -7.0), (-20.0, 0.0), (-3.0, 0.0)].map(
     ((x, y)) => Tower { x, y }
   )
-  site = Site { towers: [], range: 1.0, bearing_error: 2.0, threshold: 300, terrain: flat }
+  site = site_of([], flat, range: 1.0)
   ranked = rank(site, candidates, 1, small_grid, Study(small_grid, none, 50.0))
   expect ranked.map(choice => choice.sites[0]) == [4, 5, 3, 2, 1, 0].map(at => candidates[at])
 }
@@ -24,10 +23,6 @@ type Step = Int where -1 <= it <= 9
 type Masts = List<(Step, Step)> where it.size <= 3
 type Offers = List<(Step, Step)> where 1 <= it.size <= 6
 type Metres = Int where 1 <= it <= 60
-
-fn towers_at(spots: [(Step, Step)]) -> List<Tower> {
-  spots.map(((x, y)) => Tower { x: F64(100 * x), y: F64(100 * y) })
-}
 
 // Surveys each choice in full, with its masts in the order that they were offered.
 fn model_rank(
@@ -44,13 +39,13 @@ fn model_rank(
     }
 
     if chosen.size != count { continue }
-    score =
-      study.score(Survey(Site { ..site, towers: towers_at(chosen) + site.towers }, small_grid))
+    towers = chosen.map(spot => tower_at(spot, 100)) + site.towers
+    score = study.score(Survey(Site { ..site, towers }, small_grid))
     rows.push((-score.on_target, -score.usable, chosen.sorted()))
   }
 
   rows.sorted().map(((on_target, usable, chosen)) => {
-    (towers_at(chosen), Score { on_target: -on_target, usable: -usable })
+    (chosen.map(spot => tower_at(spot, 100)), Score { on_target: -on_target, usable: -usable })
   })
 }
 
@@ -63,12 +58,12 @@ test "the ranking is what a survey of every choice gives" (
   left_out: Metres,
 ) {
   offers = Set.of(drawn).keys()  // The command refuses two candidates on one spot.
-  terrain = seed.map(n => Terrain { seed: n, max_bias: 3.0, hill_size: 500.0 }) else flat
-  site = Site { towers: towers_at(masts), range: 600.0, bearing_error: 2.0, threshold, terrain }
+  towers = masts.map(spot => tower_at(spot, 100))
+  site = site_of(towers, hills(seed, hill_size: 500.0), 600.0, threshold)
   whole = Study(small_grid, none, F64(target))
   study = Study { ..whole, cells: whole.cells.filter(cell => cell != left_out % 12) }
   for count in 1..=offers.size {
-    ranked = rank(site, towers_at(offers), count, small_grid, study)
+    ranked = rank(site, offers.map(spot => tower_at(spot, 100)), count, small_grid, study)
     expect ranked.map(choice => (choice.sites, choice.score))
       == model_rank(site, offers, count, study)
   }

@@ -1,17 +1,10 @@
-const flat = Terrain { seed: 0, max_bias: 0.0, hill_size: 1000.0 }
-
-fn hills(seed: u64) -> Terrain { Terrain { seed, max_bias: 3.0, hill_size: 1000.0 } }
-
-fn site_of(towers: [Tower], terrain: Terrain, range: Length = 1000.0) -> Site {
-  Site { towers, range, bearing_error: 2.0, threshold: 300, terrain }
-}
+import ./samples { flat, hills, site_of, tower_at }
 
 // With so few spots, towers often share one, line up, or stand on the animal.
 type Step = Int where 0 <= it <= 6
-data Spot { east: Step, north: Step }
+type Spot = (Step, Step)
 
-fn Spot.point(self) -> Vec2<F64> { vec2(F64(@east * 200), F64(@north * 200)) }
-fn Spot.tower(self) -> Tower { Tower { x: @point().x, y: @point().y } }
+fn point_at(spot: Spot) -> Vec2<F64> { vec2(F64(200 * spot.0), F64(200 * spot.1)) }
 
 test "a tower reaches as far as its range, and no further" {
   site = site_of([Tower { x: 0.0, y: 0.0 }, Tower { x: 1200.0, y: 0.0 }], flat)
@@ -29,11 +22,11 @@ test "on flat ground, the error is the textbook's" {
 fn model_is_hatched(towers: [Spot], animal: Spot, terrain: Terrain, threshold: Int) -> Bool {
   var in_reach = 0, directions = List<F64>()
   for tower in towers {
-    (east, north) = (animal.east - tower.east, animal.north - tower.north)
+    (east, north) = (animal.0 - tower.0, animal.1 - tower.1)
     if east * east + north * north > 25 { continue }
     in_reach += 1
     if tower == animal { continue }
-    halfway = vec2(F64((animal.east + tower.east) * 100), F64((animal.north + tower.north) * 100))
+    halfway = vec2(F64((animal.0 + tower.0) * 100), F64((animal.1 + tower.1) * 100))
     directions.push(F64(north).atan2(F64(east)) + terrain.bias_at(halfway).to_radians())
   }
 
@@ -51,17 +44,17 @@ test "the hatching matches a plain model" (
   threshold: Crossing,
   seed: u64?,
 ) {
-  terrain = seed.map(n => hills(n)) else flat
-  site = Site { ..site_of(towers.map(spot => spot.tower()), terrain), threshold }
-  expect site.quality_at(animal.point()).is_hatched()
+  terrain = hills(seed)
+  site = site_of(towers.map(spot => tower_at(spot, 200)), terrain, threshold: threshold)
+  expect site.quality_at(point_at(animal)).is_hatched()
     == model_is_hatched(towers, animal, terrain, threshold)
 }
 
 test "the order of the towers doesn't matter" (spots: List<Spot>, animal: Spot, seed: u64?) {
-  terrain = seed.map(n => hills(n)) else flat
-  towers = spots.map(spot => spot.tower())
-  expect site_of(towers, terrain).quality_at(animal.point())
-    == site_of(towers.reversed(), terrain).quality_at(animal.point())
+  terrain = hills(seed)
+  towers = spots.map(spot => tower_at(spot, 200))
+  expect site_of(towers, terrain).quality_at(point_at(animal))
+    == site_of(towers.reversed(), terrain).quality_at(point_at(animal))
 }
 
 test "another tower never makes a place worse" (
@@ -70,9 +63,9 @@ test "another tower never makes a place worse" (
   animal: Spot,
   seed: u64,
 ) {
-  towers = spots.map(spot => spot.tower())
-  before = site_of(towers, hills(seed)).quality_at(animal.point())
-  after = site_of(towers + [added.tower()], hills(seed)).quality_at(animal.point())
+  towers = spots.map(spot => tower_at(spot, 200))
+  before = site_of(towers, hills(seed)).quality_at(point_at(animal))
+  after = site_of(towers + [tower_at(added, 200)], hills(seed)).quality_at(point_at(animal))
   if before is :usable(error) { expect after is :usable(new_error) and new_error <= error }
 }
 

@@ -1,11 +1,10 @@
-import ./site { Site, Terrain, Tower }
-
-const flat = Terrain { seed: 0, max_bias: 0.0, hill_size: 1000.0 }
+import ./samples { flat, site_of }
+import ./site { Tower }
 
 // The first cell is north of the towers, and the second is on the line between them.
 fn two_cells(threshold: Int) -> Survey {
   towers = [Tower { x: -50.0, y: 50.0 }, Tower { x: 150.0, y: 50.0 }]
-  site = Site { towers, range: 500.0, bearing_error: 2.0, threshold, terrain: flat }
+  site = site_of(towers, flat, 500.0, threshold)
   Survey(site, Grid { columns: 1, rows: 2, cell_size: 100.0 })
 }
 

@@ -1,6 +1,5 @@
-import ./site { Terrain, Tower }
-
-const flat = Terrain { seed: 0, max_bias: 0.0, hill_size: 1000.0 }
+import ./samples { flat, site_of, tower_at }
+import ./site { Tower }
 
 test "cells are numbered from the north-west, and measured from the south-west" {
   grid = Grid { columns: 3, rows: 2, cell_size: 10.0 }
@@ -10,14 +9,7 @@ test "cells are numbered from the north-west, and measured from the south-west" 
 }
 
 test "two towers leave their baseline and the far ground hatched" {
-  site = Site {
-    towers: [Tower { x: 250.0, y: 150.0 }, Tower { x: 650.0, y: 150.0 }],
-    range: 500.0,
-    bearing_error: 2.0,
-    threshold: 300,
-    terrain: flat,
-  }
-
+  site = site_of([tower_at((250, 150)), tower_at((650, 150))], flat, range: 500.0)
   survey = Survey(site, Grid { columns: 10, rows: 7, cell_size: 100.0 })
   signs = survey.cells.map(quality => match quality {
     :out_of_reach => "."
@@ -55,14 +47,8 @@ test "decimal lengths are judged as whole numbers would be" (
   reach: Reach,
   unit: Unit,
 ) {
-  site = Site {
-    towers: spots.map(((x, y)) => Tower { x: as_typed(x, unit), y: as_typed(y, unit) }),
-    range: as_typed(reach, unit),
-    bearing_error: 2.0,
-    threshold: 0,
-    terrain: flat,
-  }
-
+  towers = spots.map(((x, y)) => Tower { x: as_typed(x, unit), y: as_typed(y, unit) })
+  site = site_of(towers, flat, range: as_typed(reach, unit), threshold: 0)
   grid = Grid { columns: 8, rows: 8, cell_size: as_typed(2, unit) }
 
   // This close to the towers, bearings that cross at all do so at more than a tenth of a degree.
