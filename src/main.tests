@@ -1,5 +1,6 @@
 // Helpers for the tests in end_to_end/, which run the real main on a simulated machine.
 import codec
+import sha256
 import server/scenarios { read_file_bytes, run_command }
 
 pub fn with_tool(scene: fn()) {
@@ -7,6 +8,8 @@ pub fn with_tool(scene: fn()) {
 }
 
 pub fn saved_map() -> List<u8> { read_file_bytes("map.ppm") else panic("no map was saved") }
+
+pub fn saved_digest() -> Text { codec.hex(sha256.sha256(saved_map())) }
 
 // Returns each pixel as six hex digits. The map has to have this size, and no other bytes.
 pub fn saved_pixels(width: Int, height: Int) -> List<Text> {

@@ -1,6 +1,6 @@
 // Choosing sites with --candidate and --choose.
 import server/scenarios { CommandResult, run_command }
-import /src/main { count_after, saved_map, with_tool }
+import /src/main { count_after, saved_digest, saved_map, with_tool }
 import ./commands { Offers, Plan, Small, Step, candidates_in_line, given_as, layout, valley }
 import ./expected { legend_of, marked_line, valley_legend, valley_summary }
 
@@ -30,6 +30,44 @@ test "two of six candidates are chosen, in whatever order they're given" with sc
     area = "--target 75 --area '200,200 1300,200 3900,2100 3900,2900 2900,2900 200,1100'"
     expect run_command("{valley} {area} {offered} --choose 2 -o map.ppm")
       == CommandResult { stdout: report }
+  })
+}
+
+test "every mast can be chosen, with no tower standing" with scenarios {
+  legend = legend_of(
+    cells: "0 2 26 11 16 3 5 2 0 7 8",
+    shares: "0.0 2.5 32.5 13.8 20.0 3.8 6.3 2.5 0.0 8.8 10.0",
+  )
+
+  report = """
+    {legend}
+    {marked_line}
+
+    Map           10 x 8 cells of 400 m
+    Towers        3, with a range of 2400 m
+    Usable        65 of 80 (81.3%)
+    Best error    49.0 m at 3000,1400
+    Median error  79.1 m
+    Worst error   184.7 m at 3800,2200
+
+    Study area    80 of 80 cells
+    Usable in it  65 of 80 (81.3%)
+    On target     28 of 80 (35.0%) within 75 m
+
+    Rank  On target  Usable  Sites
+       1         28      65  900,1700 2000,700 3400,900
+       2         19      67  900,1700 2000,700 2500,2900
+       3         17      60  2000,700 2500,2900 3400,900
+       4          8      59  900,1700 2500,2900 3400,900
+
+    """
+
+  with_tool(() => {
+    offered = given_as("--candidate", ["2500,2900", "900,1700", "2000,700", "3400,900"])
+    ground = "--range 2400 --bearing-error 2 --grid 10x8 --cell-size 400 --seed 7"
+    command = "{ground} --target 75 {offered} --choose 3 -o map.ppm"
+    expect run_command(command) == CommandResult { stdout: report }
+    expect saved_digest() == "ca0a7cd1c3f195235597b87be21fb5f28693a2a7230234c1bea1a1f75bbe5e3f"
   })
 }
 

@@ -1,11 +1,67 @@
 // The saved map, and how cells in awkward spots are judged.
-import server/scenarios { run_command }
-import /src/main { saved_map, saved_pixels, with_tool }
-import ./commands { layout, layout_with }
+import server/scenarios { CommandResult, run_command }
+import /src/main { saved_digest, saved_map, saved_pixels, with_tool }
+import ./commands { layout, layout_with, three_masts }
+import ./expected { legend_of, marked_line }
 
 fn map_with(more: Str) -> List<u8> {
   expect run_command("{layout_with(more)} -o map.ppm").exit_code == 0
   saved_map()
+}
+
+test "README's first example gives its recorded map and report" with scenarios {
+  legend = legend_of(
+    cells: "0 152 7,973 4,430 2,381 2,703 2,132 1,740 1,015 953 6,521",
+    shares: "0.0 0.5 26.6 14.8 7.9 9.0 7.1 5.8 3.4 3.2 21.7",
+  )
+
+  report = """
+    {legend}
+    {marked_line}
+
+    Map           200 x 150 cells of 25 m
+    Towers        3, with a range of 2400 m
+    Usable        22,526 of 30,000 (75.1%)
+    Best error    47.1 m at 3112.5,2262.5
+    Median error  90.4 m
+    Worst error   255.6 m at 3937.5,3262.5
+
+    """
+
+  with_tool(() => {
+    command = "{three_masts} --grid 200x150 --seed 7 -o map.ppm"
+    expect run_command(command) == CommandResult { stdout: report }
+    expect saved_digest() == "34db6cf7efdd5b84421f0c1f88c459e83140eab0e2b6ca72d2f393cc04afe881"
+  })
+}
+
+test "other hills, bands and a safe angle give their recorded map and report" with scenarios {
+  legend = legend_of(
+    cells: "0 0 4 40 52 49 33 33 50 102 112",
+    shares: "0.0 0.0 0.8 8.4 10.9 10.3 6.9 6.9 10.5 21.5 23.6",
+    band_width: 17.5,
+    min_angle: "45.5",
+  )
+
+  report = """
+    {legend}
+    {marked_line}
+
+    Map           25 x 19 cells of 200 m
+    Towers        3, with a range of 2400 m
+    Usable        261 of 475 (54.9%)
+    Best error    49.1 m at 3300,1900
+    Median error  97.1 m
+    Worst error   347.2 m at 3700,700
+
+    """
+
+  with_tool(() => {
+    grid = "--grid 25x19 --cell-size 200 --min-angle 45.5 --band-width 17.5"
+    command = "{three_masts} {grid} --hill-size 400 --max-bias 6 --seed 3 -o map.ppm"
+    expect run_command(command) == CommandResult { stdout: report }
+    expect saved_digest() == "cd9a7869feaabf65fe8ed33b8c9b44dd3a9ae8f0acc553d6f7350847bf5f0257"
+  })
 }
 
 test "the file has as many pixel bytes as its header promises" with scenarios {

@@ -160,6 +160,8 @@ test "an area is refused if it has no target, or holds no cell" with scenarios {
   with_tool(() => {
     check_refusal("{six_cells} --area '0,0 1500,0 1500,900'", "--area needs --target")
     check_refusal("{six_cells} --target 75 --area '0,0 1500,0 1500,200'", holds_no_cell)
+    expect refusal_of("{six_cells} --target 75 --area '0,0 9,0 0,9' -o missing/map.ppm")
+      == holds_no_cell
   })
 }
 
@@ -267,6 +269,7 @@ test "a choice that can't be made is refused" with scenarios {
   pair = "--candidate 1000,40 --candidate 900,100"
   too_many = "--choose is more than the number of --candidate sites"
   on_another = "--candidate is on the same spot as another"
+  on_tower = "--candidate is on the same spot as a tower"
   (more, reason) = each(
     ("{pair} --choose 1", "--choose needs --target"),
     ("--target 75 --candidate 900,100", "--candidate needs --choose"),
@@ -281,7 +284,8 @@ test "a choice that can't be made is refused" with scenarios {
     ("--target 75 --candidate 5 --choose 1", "--candidate {not_a_position}"),
     ("--target 75 {pair} --candidate 1000.0,40 --choose 2", on_another),
     ("--target 75 {pair} --candidate 900,100.0000001 --choose 2", on_another),
-    ("--target 75 --candidate 1.1e3,-0 --choose 1", "--candidate is on the same spot as a tower"),
+    ("--target 75 --candidate 1.1e3,-0 --choose 1", on_tower),
+    ("--target 75 --candidate 1100.0000004,0 --choose 1", on_tower),
     ("--target 75 {pair} --choose 1 --area '0,0 9,0 0,9'", holds_no_cell),
   )
 

@@ -2,7 +2,7 @@
 import file_details
 import server/scenarios { CommandResult, check_all_or_nothing, run_command }
 import /src/main { all_files, refusal_of, with_tool }
-import ./commands { given_as, layout }
+import ./commands { given_as, layout, six_cells }
 
 test "a map that can't be saved exits with 1" with scenarios {
   with_tool(() => {
@@ -50,6 +50,16 @@ test "a file that can't be made exits with 1, or 2 if an option is wrong, and ad
       _ = refusal_of("{layout} {wrong} -o {out.path}")
     }
 
+    expect all_files() == before
+  })
+}
+
+test "a folder that's named as the map keeps its files" with scenarios {
+  with_tool(() => {
+    scenarios.write_file("maps/notes.txt", "keep me\n")
+    before = all_files()
+    expect run_command("{six_cells} -o maps")
+      == CommandResult { exit_code: 1, stderr: "fixmap: \"maps\": it's a folder\n" }
     expect all_files() == before
   })
 }

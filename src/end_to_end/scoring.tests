@@ -1,6 +1,6 @@
 // The score that --target adds, and the warning that the study area runs off the map.
 import server/scenarios { CommandResult, run_command }
-import /src/main { count_after, with_tool }
+import /src/main { count_after, saved_digest, with_tool }
 import ./commands { Small, Step, three_masts, two_masts, valley }
 import ./expected { legend_of, marked_line, off_map_line, valley_legend, valley_summary }
 
@@ -31,6 +31,70 @@ test "with a target and no area, the whole map is scored" with scenarios {
     expect run_command(
       "{three_masts} --grid 50x37 --cell-size 100 --seed 7 --target 82.5 -o map.ppm"
     ) == CommandResult { stdout: report }
+  })
+}
+
+test "a cell with an unbounded error is usable, and isn't on target" with scenarios {
+  legend = legend_of(
+    cells: "0 2 2 1 0 0 0 0 1 0 0",
+    shares: "0.0 33.3 33.3 16.7 0.0 0.0 0.0 0.0 16.7 0.0 0.0",
+    min_angle: "0.0",
+  )
+
+  report = """
+    {legend}
+    {marked_line}
+
+    Map           3 x 2 cells of 500 m
+    Towers        2, with a range of 2400 m
+    Usable        6 of 6 (100.0%)
+    Best error    34.0 m at 750,250
+    Median error  65.4 m
+    Worst error   unbounded at 250,250
+
+    Study area    6 of 6 cells
+    Usable in it  6 of 6 (100.0%)
+    On target     5 of 6 (83.3%) within 1000000 m
+
+    """
+
+  with_tool(() => {
+    masts = "-t 250,250 -t 1100,-300 --range 2400 --bearing-error 2 --max-bias 0 --min-angle 0"
+    command = "{masts} --grid 3x2 --cell-size 500 --target 1000000 -o map.ppm"
+    expect run_command(command) == CommandResult { stdout: report }
+    expect saved_digest() == "bcbc74b2b81905f675dcad0062297bd7ccafa6c1040edb7a37e60b2ce1dc80c4"
+  })
+}
+
+test "an area that crosses itself is scored by the even-odd rule" with scenarios {
+  legend = legend_of(
+    cells: "0 0 4 4 3 4 3 3 3 0 1",
+    shares: "0.0 0.0 16.0 16.0 12.0 16.0 12.0 12.0 12.0 0.0 4.0",
+  )
+
+  report = """
+    {legend}
+    {marked_line}
+
+    Map           5 x 5 cells of 500 m
+    Towers        2, with a range of 3600 m
+    Usable        24 of 25 (96.0%)
+    Best error    70.4 m at 1250,250
+    Median error  138.0 m
+    Worst error   228.4 m at 1750,2250
+
+    Study area    17 of 25 cells
+    Usable in it  16 of 17 (94.1%)
+    On target     7 of 17 (41.2%) within 125 m
+
+    """
+
+  with_tool(() => {
+    masts = "-t -400,-250 -t 1700,-300 --range 3600 --bearing-error 2 --max-bias 0"
+    area = "--target 125 --area '250,250 2250,2250 2250,250 250,2250'"
+    command = "{masts} --grid 5x5 --cell-size 500 {area} -o map.ppm"
+    expect run_command(command) == CommandResult { stdout: report }
+    expect saved_digest() == "9593c286f8629ecb15a5b0ce7b2f89148908014fe044cd7e68041554b3bc67af"
   })
 }
 
