@@ -1,5 +1,5 @@
 // The outline of a study area. Its corners are whole micrometres, so what it holds is exact.
-import ./site { Place }
+import ./geometry { Place }
 
 pub data Edge { start: Place, end: Place }
 

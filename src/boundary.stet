@@ -2,8 +2,8 @@
 // from an edge, and a corner can be 1e15 pixels off the map, so the arithmetic is in big integers.
 import big { Integer }
 import ./area { Area }
+import ./geometry { Place }
 import ./picture { Zoom }
-import ./site { Place }
 import ./survey { Grid }
 
 // Measured from the centre of the top left pixel, with y running down.

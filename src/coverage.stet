@@ -5,7 +5,8 @@ part proofs/coverage
 
 import parallel
 import vectors { Vec2 }
-import ./site { Site, Tower, one_pair_is_enough }
+import ./geometry { Position }
+import ./site { Site, one_pair_is_enough }
 
 // If `i < j`, this is whether those two candidates fix the point. If they're the same, it's whether
 // the point is fixed once that one candidate has joined the towers.
@@ -13,7 +14,7 @@ spec fn is_fixed_by(
   j: Int,
   i: Int,
   site: Site,
-  candidates: [Tower],
+  candidates: [Position],
   point: Vec2<F64>,
   limit: F64,
 ) -> Bool {
@@ -31,7 +32,12 @@ spec fn is_triangle<T: Exact>(rows: [List<T>], size: Int) -> Bool {
   rows.size == size and every j in 0..size { rows[j].size == j + 1 }
 }
 
-fn judge_pairs(site: Site, candidates: [Tower], point: Vec2<F64>, limit: F64) -> List<List<Bool>> {
+fn judge_pairs(
+  site: Site,
+  candidates: [Position],
+  point: Vec2<F64>,
+  limit: F64,
+) -> List<List<Bool>> {
   claim is_triangle(result, candidates.size)
   claim every j in 0..candidates.size {
     every i in 0..=j {
@@ -57,7 +63,7 @@ data Block { words: List<List<u64>> }
 spec fn Block.is_of(
   self,
   site: Site,
-  candidates: [Tower],
+  candidates: [Position],
   points: [Vec2<F64>],
   limit: F64,
 ) -> Bool {
@@ -73,7 +79,7 @@ spec fn Block.is_of(
     }
 }
 
-fn Block.new(site: Site, candidates: [Tower], points: [Vec2<F64>], limit: F64) -> Block {
+fn Block.new(site: Site, candidates: [Position], points: [Vec2<F64>], limit: F64) -> Block {
   require points.size <= block_size
 
   claim result.is_of(site, candidates, points, limit)
@@ -152,7 +158,7 @@ pub type Coverage { blocks: List<Block> }
 pub spec fn Coverage.is_of(
   self,
   site: Site,
-  candidates: [Tower],
+  candidates: [Position],
   points: [Vec2<F64>],
   limit: F64,
 ) -> Bool {
@@ -168,7 +174,12 @@ pub spec fn Coverage.is_of(
 }
 
 // A point counts as fixed if it isn't hatched, and its error is at most `limit`.
-pub fn Coverage.new(site: Site, candidates: [Tower], points: [Vec2<F64>], limit: F64) -> Coverage {
+pub fn Coverage.new(
+  site: Site,
+  candidates: [Position],
+  points: [Vec2<F64>],
+  limit: F64,
+) -> Coverage {
   claim result.is_of(site, candidates, points, limit)
 
   blocks = parallel.filled_by(points.size.ceil_div(block_size), at => {
@@ -185,15 +196,15 @@ pub spec fn are_picks(picks: [Size], total: Int) -> Bool {
   }
 }
 
-pub spec fn picked(candidates: [Tower], picks: [Size]) -> [Tower] {
-  picks.map(at => candidates.get(at) else Tower { x: 0.0, y: 0.0 })
+pub spec fn picked(candidates: [Position], picks: [Size]) -> [Position] {
+  picks.map(at => candidates.get(at) else Position { x: 0.0, y: 0.0 })
 }
 
 // Whether `flags` says which points would be within `limit`, if `masts` joined the towers.
 pub spec fn are_fixed(
   flags: [Bool],
   site: Site,
-  masts: [Tower],
+  masts: [Position],
   points: [Vec2<F64>],
   limit: F64,
 ) -> Bool {

@@ -6,7 +6,7 @@ import ./samples { hills, site_of, tower_at }
 type Step = Int where 0 <= it <= 6
 type Masts = List<(Step, Step)> where it.size <= 4
 
-fn check_every_choice(site: Site, candidates: [Tower], point_count: Int, limit: F64) {
+fn check_every_choice(site: Site, candidates: [Position], point_count: Int, limit: F64) {
   points = List.filled_by(point_count, at => vec2(F64(at % 13 * 100), F64(at / 13 * 100)))
   coverage = Coverage(site, candidates, points, limit)
   for mask in 1..1 << candidates.size {

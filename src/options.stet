@@ -3,10 +3,11 @@ import cli
 import system { Setting }
 import ./area { Area }
 import ./boundary
+import ./geometry { Length, Position }
 import ./palette { Bands }
 import ./picture { Zoom }
 import ./ranking { Choice, are_apart }
-import ./site { Coordinate, Degrees, Length, Site, Terrain, Tower }
+import ./site { Degrees, Site, Terrain }
 import ./study { Study }
 import ./survey { Grid, Side }
 
@@ -36,8 +37,7 @@ pub data Options {
     choose is none or target is not none, "--choose needs --target",
     candidates.is_empty() or choose is not none, "--candidate needs --choose",
     (choose else 0) <= candidates.size, "--choose is more than the number of --candidate sites",
-    are_apart(candidates.map(position => position.tower)),
-    "--candidate is on the same spot as another",
+    are_apart(candidates), "--candidate is on the same spot as another",
     not any_shares_spot(candidates, towers), "--candidate is on the same spot as a tower",
     not (area is some(outline) and outline.area().repeats_an_edge()),
     "--area goes from one corner straight to another more than once in the same direction",
@@ -62,7 +62,7 @@ pub type Candidates = List<Position>
 pub type ChoiceSize = Int where 1 <= it <= max_candidates
 
 fn any_shares_spot(sites: [Position], others: [Position]) -> Bool {
-  sites.any(site => others.any(other => other.tower.place() == site.tower.place()))
+  sites.any(site => others.any(other => other.place() == site.place()))
 }
 
 pub Options is cli.Cli {
@@ -83,23 +83,6 @@ pub Options is cli.Cli {
 }
 
 pub type MinAngle = Decimal(1) where 0 <= it <= 90, "must be from 0 to 90 degrees"
-
-pub data Position { tower: Tower }
-
-pub Position is Shown {
-  fn text(self) -> Text { "{@tower.x},{@tower.y}" }
-}
-
-pub Position is FromText {
-  misfit = "must be X,Y in metres, each from -1e9 to 1e9, such as 1200,850"
-
-  fn read(text: Str) -> Position? {
-    (x, some(y)) = text.cut(',') else return none
-    Position { tower: Tower { x: try read_coordinate(x), y: try read_coordinate(y) } }
-  }
-}
-
-fn read_coordinate(text: Str) -> Coordinate? { Coordinate.of(try text.trim().to_float()) }
 
 pub data Outline { corners: List<Position> }
 
@@ -138,7 +121,7 @@ pub GridSize is FromText {
 // The layout has the -t towers, and no candidates.
 pub fn Options.site(self) -> Site {
   Site {
-    towers: @towers.map(position => position.tower),
+    towers: @towers,
     range: @range,
     bearing_error: @bearing_error,
     threshold: @min_angle.units,
@@ -152,7 +135,7 @@ pub fn Options.map_grid(self) -> Grid {
 
 pub fn Options.bands(self) -> Bands { Bands { width: @band_width } }
 
-fn Outline.area(self) -> Area { Area(@corners.map(corner => corner.tower.place())) }
+fn Outline.area(self) -> Area { Area(@corners.map(corner => corner.place())) }
 
 // Returns none if there's no target.
 pub fn Options.study(self) -> Study? {
@@ -171,5 +154,5 @@ pub fn Options.rank_choices(self, study: Study?) -> List<Choice> {
   proved require if study is some(wanted) { wanted.fits(@map_grid()) }
 
   (some(count), some(wanted)) = (@choose, study) else return []
-  ranking.rank(@site(), @candidates.map(position => position.tower), count, @map_grid(), wanted)
+  ranking.rank(@site(), @candidates, count, @map_grid(), wanted)
 }

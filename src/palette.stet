@@ -1,6 +1,6 @@
 // Turns an expected error into a colour.
+import ./geometry { Length }
 import ./ppm { Colour }
-import ./site { Length }
 
 pub const band_count = 8
 

@@ -2,9 +2,9 @@
 import parallel
 import vectors { Vec2, vec2 }
 import ./fix { Quality }
+import ./geometry { Position }
 import ./palette { Bands, shades }
 import ./ppm { Colour, Image }
-import ./site { Tower }
 import ./survey { Grid, Survey }
 
 // The pixels along a cell's side. This limit keeps a picture's size in bytes within an Int.
@@ -68,7 +68,7 @@ pub proof fn a_colour_has_one_meaning(colour: Colour, a: Quality, b: Quality, ba
 }
 
 // Returns where a tower is, in pixels from the picture's top left corner.
-fn place(tower: Tower, grid: Grid, zoom: Zoom) -> Vec2<F64> {
+fn place(tower: Position, grid: Grid, zoom: Zoom) -> Vec2<F64> {
   vec2(tower.x / grid.cell_size, F64(grid.rows) - tower.y / grid.cell_size) * F64(zoom)
 }
 
@@ -91,7 +91,7 @@ pub fn has_spare_pixels(zoom: Zoom) -> Bool { zoom > 1 }
 // Whether a tower stands within `radius` pixels of the centre of the pixel at (x, y).
 spec fn has_tower_within(
   radius: F64,
-  towers: [Tower],
+  towers: [Position],
   grid: Grid,
   zoom: Zoom,
   x: Size,
@@ -107,7 +107,7 @@ spec fn has_tower_within(
 // Whether every other pixel in the cell whose top left one is given is on the line or in a mark.
 spec fn is_last_of_cell(
   line: [Bool],
-  towers: [Tower],
+  towers: [Position],
   grid: Grid,
   zoom: Zoom,
   left: Size,
@@ -125,7 +125,7 @@ spec fn is_last_of_cell(
 // Whether the line and the marks cover all the rest of the cell whose top left pixel is given.
 fn covers_rest_of_cell(
   line: [Bool],
-  towers: [Tower],
+  towers: [Position],
   grid: Grid,
   zoom: Zoom,
   left: Size,
@@ -148,7 +148,7 @@ fn covers_rest_of_cell(
 // Whether the pixel at (x, y) is teal, unless a mark is over it.
 spec fn has_line_at(
   line: [Bool]?,
-  towers: [Tower],
+  towers: [Position],
   grid: Grid,
   zoom: Zoom,
   x: Size,
@@ -160,7 +160,14 @@ spec fn has_line_at(
 }
 
 // Like a mark, the line never hides a whole cell, but it only leaves a pixel where it has to.
-fn paints_line(line: [Bool]?, towers: [Tower], grid: Grid, zoom: Zoom, x: Size, y: Size) -> Bool {
+fn paints_line(
+  line: [Bool]?,
+  towers: [Position],
+  grid: Grid,
+  zoom: Zoom,
+  x: Size,
+  y: Size,
+) -> Bool {
   claim result == has_line_at(line, towers, grid, zoom, x, y)
 
   some(is_on) = line else return false
@@ -169,8 +176,13 @@ fn paints_line(line: [Bool]?, towers: [Tower], grid: Grid, zoom: Zoom, x: Size, 
 }
 
 // `line` says for each pixel whether it's on the study area's line.
-pub fn draw(map: Survey, towers: [Tower], bands: Bands, zoom: Zoom, line: [Bool]? = none) -> Image
-    uses nothing {
+pub fn draw(
+  map: Survey,
+  towers: [Position],
+  bands: Bands,
+  zoom: Zoom,
+  line: [Bool]? = none,
+) -> Image uses nothing {
   require if line is some(is_on) {
     is_on.size == map.grid.columns * zoom * (map.grid.rows * zoom)
   }
@@ -222,7 +234,7 @@ proof fn pixel_of_cell(grid: Grid, zoom: Zoom, column: Size, row: Size, x: Int, 
 // Wherever the towers and the line are, some pixel of every cell shows its shade or its hatching.
 pub proof fn no_cell_is_hidden(
   map: Survey,
-  towers: [Tower],
+  towers: [Position],
   bands: Bands,
   zoom: Zoom,
   line: [Bool]?,

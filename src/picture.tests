@@ -62,7 +62,7 @@ test "a hatching's colours are plainly apart from each other, and from every sha
 test "a tower is marked where it stands, and nothing further off changes" {
   map = Survey(valley, grid)
   plain = draw(map, [], bands, 10)
-  marked = draw(map, [Tower { x: 250.0, y: 150.0 }, Tower { x: -1e9, y: 1e9 }], bands, 10)
+  marked = draw(map, [Position { x: 250.0, y: 150.0 }, Position { x: -1e9, y: 1e9 }], bands, 10)
   expect marked.pixels[55 * 100 + 25] == tower_dot
   expect marked.pixels[55 * 100 + 31] == tower_ring
   for at, pixel in marked.pixels {
@@ -106,7 +106,7 @@ test "the line is plainly apart from every shade, hatching and mark" {
 
 // Draws two cells, 300 m wide, from rows in which `#` is on the line. It returns rows in which `#`
 // is teal, and `o` is in a mark.
-fn with_line(towers: [Tower], zoom: Zoom, rows: Str) -> Text {
+fn with_line(towers: [Position], zoom: Zoom, rows: Str) -> Text {
   line = rows.replace(" ", "").bytes.map(sign => sign == '#')
   map = Survey(valley, Grid { columns: 2, rows: 1, cell_size: 300.0 })
   signs = draw(map, towers, bands, zoom, line).pixels.map(pixel => {
@@ -123,7 +123,7 @@ test "the line leaves a cell's top left pixel only if it would hide the whole ce
 }
 
 test "the line goes under a mark, and the two together never hide a whole cell" {
-  tower = Tower { x: -200.0, y: 150.0 }
+  tower = Position { x: -200.0, y: 150.0 }
   expect with_line([tower], 4, "######## ........ ........ ######..")
     == ".ooo#### oooo.... oooo.... oooo##.."
 }

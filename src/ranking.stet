@@ -4,13 +4,14 @@ part proofs/ranking
 import parallel
 import vectors { Vec2 }
 import ./coverage { Coverage, are_fixed, are_picks, picked, the_count_is_right }
-import ./site { Site, Tower, a_pair_ignores_other_masts, one_pair_is_enough }
+import ./geometry { Position }
+import ./site { Site, a_pair_ignores_other_masts, one_pair_is_enough }
 import ./study { Score, Study }
 import ./survey { Grid, Survey }
 
 // `sites` are the chosen candidates, sorted by X and then Y. `picks` are their positions among all
 // the candidates in that order, so comparing two choices' picks compares their sites.
-pub data Choice { picks: List<Size>, sites: List<Tower>, score: Score }
+pub data Choice { picks: List<Size>, sites: List<Position>, score: Score }
 
 // Returns every rising list of `count` numbers below `total`.
 fn combinations(total: Size, count: Size) -> List<List<Size>> {
@@ -32,11 +33,11 @@ fn combinations(total: Size, count: Size) -> List<List<Size>> {
   skipping + taking
 }
 
-pub fn are_apart(candidates: [Tower]) -> Bool {
+pub fn are_apart(candidates: [Position]) -> Bool {
   Set.of(candidates.map(tower => tower.place())).size == candidates.size
 }
 
-fn in_order(candidates: [Tower]) -> List<Tower> {
+fn in_order(candidates: [Position]) -> List<Position> {
   claim is_permutation(result, candidates)
 
   candidates.sorted_by(tower => tower.place())
@@ -53,7 +54,7 @@ pub spec fn Choice.is_scored_for(self, site: Site, grid: Grid, study: Study) -> 
 
 fn score_choices(
   site: Site,
-  offered: [Tower],
+  offered: [Position],
   ways: [List<Size>],
   grid: Grid,
   study: Study,
@@ -83,8 +84,13 @@ fn score_choices(
 }
 
 // Returns every choice of `count` candidates to join the towers of `site`, with the best first.
-pub fn rank(site: Site, candidates: [Tower], count: Size, grid: Grid, study: Study) -> List<Choice>
-    uses nothing {
+pub fn rank(
+  site: Site,
+  candidates: [Position],
+  count: Size,
+  grid: Grid,
+  study: Study,
+) -> List<Choice> uses nothing {
   require 1 <= count <= candidates.size
   require are_apart(candidates)  // Otherwise, the order of picks wouldn't be that of their sites.
   proved require study.fits(grid)
@@ -122,7 +128,7 @@ pub fn rank(site: Site, candidates: [Tower], count: Size, grid: Grid, study: Stu
 // Whichever `count` candidates are surveyed, they put no more on target than the first choice does.
 pub proof fn no_choice_beats_the_first(
   site: Site,
-  candidates: [Tower],
+  candidates: [Position],
   grid: Grid,
   study: Study,
   picks: List<Size>,

@@ -11,7 +11,7 @@ test "the combinations are as many as they should be, and all different" {
 
 test "ties are broken by the sites' numbers, and minus zero is zero" {
   candidates = [(10.0, 0.0), (9.0, 0.0), (-0.0, 7.0), (0.0, -7.0), (-20.0, 0.0), (-3.0, 0.0)].map(
-    ((x, y)) => Tower { x, y }
+    ((x, y)) => Position { x, y }
   )
   site = site_of([], flat, range: 1.0)
   ranked = rank(site, candidates, 1, small_grid, Study(small_grid, none, 50.0))
@@ -30,7 +30,7 @@ fn model_rank(
   spots: [(Step, Step)],
   count: Int,
   study: Study,
-) -> List<(List<Tower>, Score)> {
+) -> List<(List<Position>, Score)> {
   var rows = List<(Int, Int, List<(Step, Step)>)>()
   for mask in 0..1 << spots.size {
     var chosen = List<(Step, Step)>()

@@ -162,7 +162,7 @@ const ranks_shown = 5
 pub fn describe_ranking(choices: [Choice]) -> Text {
   var rows: List<List<Text>> = [["Rank", "On target", "Usable", "Sites"]]
   for at, choice in choices.first_items(ranks_shown) {
-    sites = choice.sites.map(tower => position(tower.position())).join(" ")
+    sites = choice.sites.map(tower => position(tower.vector())).join(" ")
     rows.push([
       "{at + 1}",
       choice.score.on_target.with_commas(),

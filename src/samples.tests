@@ -1,6 +1,7 @@
 // Ground and towers that the tests of several modules share.
 import ./fix { Crossing }
-import ./site { Degrees, Length, Site, Terrain, Tower }
+import ./geometry { Length, Position }
+import ./site { Degrees, Site, Terrain }
 
 pub const flat = Terrain { seed: 0, max_bias: 0.0, hill_size: 1000.0 }
 
@@ -10,12 +11,12 @@ pub fn hills(seed: u64?, max_bias: Degrees = 3.0, hill_size: Length = 1000.0) ->
 }
 
 // A spot is a number of steps east and north, and a step is `spacing` metres.
-pub fn tower_at(spot: (Int, Int), spacing: Int = 1) -> Tower {
-  Tower { x: F64(spacing * spot.0), y: F64(spacing * spot.1) }
+pub fn tower_at(spot: (Int, Int), spacing: Int = 1) -> Position {
+  Position { x: F64(spacing * spot.0), y: F64(spacing * spot.1) }
 }
 
 pub fn site_of(
-  towers: [Tower],
+  towers: [Position],
   terrain: Terrain,
   range: Length = 1000.0,
   threshold: Crossing = 300,

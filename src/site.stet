@@ -1,53 +1,12 @@
 // A proposed layout of towers in a valley, and the quality of a fix at any point of it. Lengths are
 // in metres, x runs east and y runs north.
-import vectors { Vec2, vec2 }
+import vectors { Vec2 }
 import extra/perlin
 import extra/space
 import ./fix { Bearing, Crossing, Quality }
-
-// These two ranges are wider than any valley, and keep the noise and the geometry finite.
-pub type Coordinate = F64 where -1e9 <= it <= 1e9
-pub type Length = F64 where 0.001 <= it <= 1e9, "must be from 0.001 to 1e9 metres"
+import ./geometry { Length, Position }
 
 pub type Degrees = F64 where 0.0 <= it <= 90.0, "must be from 0 to 90 degrees"
-
-pub data Tower { x: Coordinate, y: Coordinate }
-
-pub fn Tower.position(self) -> Vec2<F64> { vec2<F64>(@x, @y) }
-
-// A float can't hold a decimal such as 12.3, and its rounding mustn't decide whether a cell is at a
-// tower's foot or within its range. So offsets are whole micrometres, up to twice the longest
-// range.
-const max_offset = 2_000_000_000_000_000
-pub type Micrometres = Int where -max_offset <= it <= max_offset
-
-fn micrometres(metres: F64) -> Micrometres {
-  (metres * 1e6).round().to_int_clamped(-max_offset, max_offset)
-}
-
-// A point, to the nearest micrometre. One that's further out than any tower or corner can be is
-// brought nearer, but stays beyond them all.
-pub data Place { x: Micrometres, y: Micrometres }
-
-pub Place is Ordered
-
-pub fn Place.at(point: Vec2<F64>) -> Place {
-  Place { x: micrometres(point.x), y: micrometres(point.y) }
-}
-
-pub fn Tower.place(self) -> Place { Place.at(@position()) }
-
-data Offset { east: Micrometres, north: Micrometres }
-
-fn Tower.offset_to(self, point: Vec2<F64>) -> Offset {
-  Offset { east: micrometres(point.x - @x), north: micrometres(point.y - @y) }
-}
-
-fn Offset.in_metres(self) -> Vec2<F64> { vec2(F64(@east) / 1e6, F64(@north) / 1e6) }
-
-fn Offset.is_within(self, distance: Micrometres) -> Bool {
-  i128(@east) * @east + i128(@north) * @north <= i128(distance) * distance
-}
 
 // The hills, as a smooth field of bearing bias. `hill_size` is about the distance between peaks.
 pub data Terrain { seed: u64, max_bias: Degrees, hill_size: Length }
@@ -60,14 +19,14 @@ fn Terrain.bias_at(self, point: Vec2<F64>) -> F64 {
 
 // The bias is read halfway along the signal's path. If it were read at the animal, every tower's
 // bearing would turn by the same angle, although their signals cross different ground.
-fn Terrain.bearing(self, tower: Tower, animal: Vec2<F64>) -> Bearing {
+fn Terrain.bearing(self, tower: Position, animal: Vec2<F64>) -> Bearing {
   actual = tower.offset_to(animal).in_metres()
-  bias = @bias_at(tower.position().mix(animal, 0.5))
+  bias = @bias_at(tower.vector().mix(animal, 0.5))
   Bearing { actual, measured: actual.rotate(space.direction_from_degrees(bias)) }
 }
 
 pub data Site {
-  towers: List<Tower>,
+  towers: List<Position>,
   range: Length,
   bearing_error: Degrees,  // This is the standard deviation of a bearing's random error.
   threshold: Crossing,
@@ -75,18 +34,18 @@ pub data Site {
 }
 
 // Whether this is `site`, with `masts` after its towers.
-pub spec fn Site.extends(self, site: Site, masts: [Tower]) -> Bool {
+pub spec fn Site.extends(self, site: Site, masts: [Position]) -> Bool {
   identical(@towers, site.towers + masts) and identical(Site { ..self, towers: site.towers }, site)
 }
 
-pub fn Site.joined_by(self, masts: [Tower]) -> Site {
+pub fn Site.joined_by(self, masts: [Position]) -> Site {
   claim result.extends(self, masts)
 
   Site { ..self, towers: @towers + masts }
 }
 
-fn Site.reaches(self, tower: Tower, point: Vec2<F64>) -> Bool {
-  tower.offset_to(point).is_within(micrometres(@range))
+fn Site.reaches(self, tower: Position, point: Vec2<F64>) -> Bool {
+  tower.offset_to(point).is_within(@range)
 }
 
 fn Site.bearings_of(self, point: Vec2<F64>) -> List<Bearing> {
@@ -121,7 +80,7 @@ pub fn Site.quality_at(self, point: Vec2<F64>) -> Quality uses nothing {
 }
 
 // Returns none if the tower doesn't reach the point.
-pub fn Site.bearing_from(self, tower: Tower, point: Vec2<F64>) -> Bearing? {
+pub fn Site.bearing_from(self, tower: Position, point: Vec2<F64>) -> Bearing? {
   if @reaches(tower, point) { @terrain.bearing(tower, point) } else { none }
 }
 
@@ -133,11 +92,11 @@ pub fn Site.meet_within(self, first: Bearing?, second: Bearing?, limit: F64) -> 
     and fix.expected_error(a, b, @bearing_error.to_radians()) <= limit
 }
 
-pub spec fn Site.pair_fixes(self, a: Tower, b: Tower, point: Vec2<F64>, limit: F64) -> Bool {
+pub spec fn Site.pair_fixes(self, a: Position, b: Position, point: Vec2<F64>, limit: F64) -> Bool {
   @meet_within(@bearing_from(a, point), @bearing_from(b, point), limit)
 }
 
-pub spec fn Site.any_pair_fixes(self, masts: [Tower], point: Vec2<F64>, limit: F64) -> Bool {
+pub spec fn Site.any_pair_fixes(self, masts: [Position], point: Vec2<F64>, limit: F64) -> Bool {
   any j in 0..masts.size {
     any i in 0..j { @pair_fixes(masts[i], masts[j], point, limit) }
   }
@@ -187,7 +146,7 @@ pub proof fn one_pair_is_enough(site: Site, point: Vec2<F64>, limit: F64) {
 pub proof fn a_pair_ignores_other_masts(
   more: Site,
   site: Site,
-  masts: [Tower],
+  masts: [Position],
   point: Vec2<F64>,
   limit: F64,
 ) {

@@ -1,3 +1,4 @@
+import vectors { vec2 }
 import ./samples { flat, hills, site_of, tower_at }
 
 // With so few spots, towers often share one, line up, or stand on the animal.
@@ -7,13 +8,13 @@ type Spot = (Step, Step)
 fn point_at(spot: Spot) -> Vec2<F64> { vec2(F64(200 * spot.0), F64(200 * spot.1)) }
 
 test "a tower reaches as far as its range, and no further" {
-  site = site_of([Tower { x: 0.0, y: 0.0 }, Tower { x: 1200.0, y: 0.0 }], flat)
+  site = site_of([Position { x: 0.0, y: 0.0 }, Position { x: 1200.0, y: 0.0 }], flat)
   expect site.quality_at(vec2(600.0, 800.0)) is :usable(_)
   expect site.quality_at(vec2(600.0, 800.001)) is :out_of_reach
 }
 
 test "on flat ground, the error is the textbook's" {
-  site = site_of([Tower { x: -300.0, y: 0.0 }, Tower { x: 0.0, y: -400.0 }], flat)
+  site = site_of([Position { x: -300.0, y: 0.0 }, Position { x: 0.0, y: -400.0 }], flat)
   :usable(error) = site.quality_at(vec2(0.0, 0.0)) else panic("it's hatched")
   expect error.is_near(17.453, 0.001)  // This is 2 degrees at 500 m.
 }
@@ -71,7 +72,11 @@ test "another tower never makes a place worse" (
 
 // The hills part the last two bearings by so little that the sine of their crossing rounds to 0.
 test "a tower in line with another doesn't spoil a good fix" {
-  towers = [Tower { x: 50.0, y: -50.0 }, Tower { x: -50.3, y: 50.0 }, Tower { x: -150.7, y: 50.0 }]
+  towers = [
+    Position { x: 50.0, y: -50.0 },
+    Position { x: -50.3, y: 50.0 },
+    Position { x: -150.7, y: 50.0 },
+  ]
   for n in 1..=400 {
     terrain = Terrain { ..flat, max_bias: F64(n) * 1e-323 }
     site = Site { towers, range: 500.0, bearing_error: 0.0, threshold: 0, terrain }
@@ -89,7 +94,11 @@ test "the bias is smooth, uses most of its range, and depends on the seed" {
 
 test "the extremes of every range give an error that's a number" {
   (far, tiny) = (each(1e9, 0.001), 1e-300)
-  towers = [Tower { x: -far, y: 0.0 }, Tower { x: tiny, y: far }, Tower { x: far, y: tiny }]
+  towers = [
+    Position { x: -far, y: 0.0 },
+    Position { x: tiny, y: far },
+    Position { x: far, y: tiny },
+  ]
   terrain = Terrain {
     seed: u64.max_value(),
     max_bias: each(0.0, 90.0),

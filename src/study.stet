@@ -1,7 +1,7 @@
 // How much of the ground that the animals use gets a good enough fix.
 import parallel
 import ./area { Area }
-import ./site { Length, Place }
+import ./geometry { Length, Place }
 import ./survey { Grid, Survey }
 
 // `cells` has the numbers of the study area's cells, and `target` is the largest error that the

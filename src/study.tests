@@ -1,9 +1,9 @@
+import ./geometry { Position }
 import ./samples { flat, site_of }
-import ./site { Tower }
 
 // The first cell is north of the towers, and the second is on the line between them.
 fn two_cells(threshold: Int) -> Survey {
-  towers = [Tower { x: -50.0, y: 50.0 }, Tower { x: 150.0, y: 50.0 }]
+  towers = [Position { x: -50.0, y: 50.0 }, Position { x: 150.0, y: 50.0 }]
   site = site_of(towers, flat, 500.0, threshold)
   Survey(site, Grid { columns: 1, rows: 2, cell_size: 100.0 })
 }
@@ -23,6 +23,6 @@ test "an unbounded error is usable, and misses the largest target" {
 
 test "a centre that's a very long way off the outline isn't in it" {
   corners = [(-1e9, -1e9), (1e9, -1e9), (1e9, 1e9), (-1e9, 1e9)]
-  area = Area(corners.map(((x, y)) => Tower { x, y }.place()))
+  area = Area(corners.map(((x, y)) => Position { x, y }.place()))
   expect Study(Grid { columns: 5, rows: 5, cell_size: 1e9 }, area, 1.0).cells == [20]
 }

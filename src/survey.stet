@@ -3,7 +3,8 @@ import big { Integer }
 import parallel
 import vectors { Vec2, vec2 }
 import ./fix { Quality }
-import ./site { Length, Place, Site }
+import ./geometry { Length, Place }
+import ./site { Site }
 
 // This limit keeps a picture's size in bytes within an Int.
 pub type Side = Int where 1 <= it <= 1_000_000

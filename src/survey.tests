@@ -1,5 +1,5 @@
+import ./geometry { Position }
 import ./samples { flat, site_of, tower_at }
-import ./site { Tower }
 
 test "cells are numbered from the north-west, and measured from the south-west" {
   grid = Grid { columns: 3, rows: 2, cell_size: 10.0 }
@@ -47,7 +47,7 @@ test "decimal lengths are judged as whole numbers would be" (
   reach: Reach,
   unit: Unit,
 ) {
-  towers = spots.map(((x, y)) => Tower { x: as_typed(x, unit), y: as_typed(y, unit) })
+  towers = spots.map(((x, y)) => Position { x: as_typed(x, unit), y: as_typed(y, unit) })
   site = site_of(towers, flat, range: as_typed(reach, unit), threshold: 0)
   grid = Grid { columns: 8, rows: 8, cell_size: as_typed(2, unit) }
 
@@ -78,7 +78,7 @@ test "towers in line with a cell give no fix, at any slope" (
   second: Step,
   unit: SmallUnit,
 ) {
-  towers = [first, second].map(steps => Tower {
+  towers = [first, second].map(steps => Position {
     x: as_typed(1 + steps * east, unit),
     y: as_typed(1 + steps * north, unit),
   })

@@ -4,7 +4,7 @@ part of coverage
 // A pair of masts is two towers, a tower and a candidate, or two candidates.
 proof fn a_pair_is_in_the_table(
   site: Site,
-  candidates: [Tower],
+  candidates: [Position],
   picks: [Size],
   point: Vec2<F64>,
   limit: F64,
@@ -72,7 +72,7 @@ proof fn count_by_position(flags: [Bool], size: Int, f: fn(Int) -> Bool) {
 proof fn a_block_counts_its_points(
   block: Block,
   site: Site,
-  candidates: [Tower],
+  candidates: [Position],
   points: [Vec2<F64>],
   limit: F64,
   picks: [Size],
@@ -105,7 +105,7 @@ proof fn blocks_count_their_points(
   coverage: Coverage,
   done: Int,
   site: Site,
-  candidates: [Tower],
+  candidates: [Position],
   points: [Vec2<F64>],
   limit: F64,
   picks: [Size],
@@ -137,7 +137,7 @@ proof fn blocks_count_their_points(
 pub proof fn the_count_is_right(
   coverage: Coverage,
   site: Site,
-  candidates: [Tower],
+  candidates: [Position],
   points: [Vec2<F64>],
   limit: F64,
   picks: [Size],

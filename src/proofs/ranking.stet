@@ -42,7 +42,7 @@ proof fn a_survey_has_the_count(
   table_of_pairs: Coverage,
   picks: [Size],
   site: Site,
-  offered: [Tower],
+  offered: [Position],
   points: [Vec2<F64>],
   grid: Grid,
   study: Study,
@@ -77,7 +77,7 @@ proof fn the_score_is_right(
   on_target: Coverage,
   usable: Coverage,
   site: Site,
-  offered: [Tower],
+  offered: [Position],
   points: [Vec2<F64>],
   grid: Grid,
   study: Study,
