@@ -6,25 +6,25 @@ part proofs/coverage
 import parallel
 import vectors { Vec2 }
 import ./geometry { Position }
-import ./site { Site, one_pair_is_enough }
+import ./layout { Layout, one_pair_is_enough }
 
 // If `i < j`, this is whether those two candidates fix the point. If they're the same, it's whether
 // the point is fixed once that one candidate has joined the towers.
 spec fn is_fixed_by(
   j: Int,
   i: Int,
-  site: Site,
+  layout: Layout,
   candidates: [Position],
   point: Vec2<F64>,
   limit: F64,
 ) -> Bool {
   if not (0 <= i <= j < candidates.size) { return false }
   if i < j {
-    return site.pair_fixes(candidates[i], candidates[j], point, limit)
+    return layout.pair_fixes(candidates[i], candidates[j], point, limit)
   }
 
-  site.any_pair_fixes(site.towers, point, limit)
-    or any tower in site.towers { site.pair_fixes(tower, candidates[j], point, limit) }
+  layout.any_pair_fixes(layout.towers, point, limit)
+    or any tower in layout.towers { layout.pair_fixes(tower, candidates[j], point, limit) }
 }
 
 // Whether `rows` has an entry `[j][i]` for each `i <= j < size`.
@@ -33,7 +33,7 @@ spec fn is_triangle<T: Exact>(rows: [List<T>], size: Int) -> Bool {
 }
 
 fn judge_pairs(
-  site: Site,
+  layout: Layout,
   candidates: [Position],
   point: Vec2<F64>,
   limit: F64,
@@ -41,17 +41,17 @@ fn judge_pairs(
   claim is_triangle(result, candidates.size)
   claim every j in 0..candidates.size {
     every i in 0..=j {
-      result[j][i] == is_fixed_by(j, i, site, candidates, point, limit)
+      result[j][i] == is_fixed_by(j, i, layout, candidates, point, limit)
     }
   }
 
-  proof one_pair_is_enough(site, point, limit)
-  is_fixed_already = site.quality_at(point).is_within(limit)
-  standing = site.towers.map(tower => site.bearing_from(tower, point))
-  offered = candidates.map(candidate => site.bearing_from(candidate, point))
+  proof one_pair_is_enough(layout, point, limit)
+  is_fixed_already = layout.quality_at(point).is_within(limit)
+  standing = layout.towers.map(tower => layout.bearing_from(tower, point))
+  offered = candidates.map(candidate => layout.bearing_from(candidate, point))
   List.filled_by(candidates.size, j => List.filled_by(j + 1, i => {
-    if i < j { return site.meet_within(offered[i], offered[j], limit) }
-    is_fixed_already or standing.any(bearing => site.meet_within(bearing, offered[j], limit))
+    if i < j { return layout.meet_within(offered[i], offered[j], limit) }
+    is_fixed_already or standing.any(bearing => layout.meet_within(bearing, offered[j], limit))
   }))
 }
 
@@ -62,7 +62,7 @@ data Block { words: List<List<u64>> }
 
 spec fn Block.is_of(
   self,
-  site: Site,
+  layout: Layout,
   candidates: [Position],
   points: [Vec2<F64>],
   limit: F64,
@@ -73,18 +73,18 @@ spec fn Block.is_of(
       every i in 0..=j {
         every bit in 0..block_size {
           has_bit(@words[j][i], bit)
-            == (bit < points.size and is_fixed_by(j, i, site, candidates, points[bit], limit))
+            == (bit < points.size and is_fixed_by(j, i, layout, candidates, points[bit], limit))
         }
       }
     }
 }
 
-fn Block.new(site: Site, candidates: [Position], points: [Vec2<F64>], limit: F64) -> Block {
+fn Block.new(layout: Layout, candidates: [Position], points: [Vec2<F64>], limit: F64) -> Block {
   require points.size <= block_size
 
-  claim result.is_of(site, candidates, points, limit)
+  claim result.is_of(layout, candidates, points, limit)
 
-  tables = points.map(point => judge_pairs(site, candidates, point, limit))
+  tables = points.map(point => judge_pairs(layout, candidates, point, limit))
   words = List.filled_by(candidates.size, j => List.filled_by(j + 1, i => gather(tables, j, i)))
   Block { words }
 }
@@ -157,7 +157,7 @@ pub type Coverage { blocks: List<Block> }
 
 pub spec fn Coverage.is_of(
   self,
-  site: Site,
+  layout: Layout,
   candidates: [Position],
   points: [Vec2<F64>],
   limit: F64,
@@ -165,7 +165,7 @@ pub spec fn Coverage.is_of(
   (@blocks.size - 1) * block_size < points.size <= @blocks.size * block_size
     and every at, block in @blocks {
       block.is_of(
-        site,
+        layout,
         candidates,
         points[at * block_size..min((at + 1) * block_size, points.size)],
         limit,
@@ -175,15 +175,20 @@ pub spec fn Coverage.is_of(
 
 // A point counts as fixed if it isn't hatched, and its error is at most `limit`.
 pub fn Coverage.new(
-  site: Site,
+  layout: Layout,
   candidates: [Position],
   points: [Vec2<F64>],
   limit: F64,
 ) -> Coverage {
-  claim result.is_of(site, candidates, points, limit)
+  claim result.is_of(layout, candidates, points, limit)
 
   blocks = parallel.filled_by(points.size.ceil_div(block_size), at => {
-    Block(site, candidates, points[at * block_size..min((at + 1) * block_size, points.size)], limit)
+    Block(
+      layout,
+      candidates,
+      points[at * block_size..min((at + 1) * block_size, points.size)],
+      limit,
+    )
   })
 
   Coverage { blocks }
@@ -203,13 +208,13 @@ pub spec fn picked(candidates: [Position], picks: [Size]) -> [Position] {
 // Whether `flags` says which points would be within `limit`, if `masts` joined the towers.
 pub spec fn are_fixed(
   flags: [Bool],
-  site: Site,
+  layout: Layout,
   masts: [Position],
   points: [Vec2<F64>],
   limit: F64,
 ) -> Bool {
   flags.size == points.size and every at, point in points {
-    flags[at] == site.any_pair_fixes(site.towers + masts, point, limit)
+    flags[at] == layout.any_pair_fixes(layout.towers + masts, point, limit)
   }
 }
 

@@ -107,23 +107,23 @@ fn main() -> u8 {
   check_can_save(given.out.path()) catch e { return io.report(1, "fixmap: {e}") }
 
   choices = given.rank_choices(study)
-  site = if choices.first() is some(best) {
-    given.site().joined_by(best.sites)
+  layout = if choices.first() is some(best) {
+    given.layout().joined_by(best.sites)
   } else {
-    given.site()
+    given.layout()
   }
 
   bands = given.bands()
-  map = Survey(site, given.map_grid())
+  map = Survey(layout, given.map_grid())
   line = given.area_line()
-  bytes = ppm.encode(picture.draw(map, site.towers, bands, given.zoom, line))
+  bytes = ppm.encode(picture.draw(map, layout.towers, bands, given.zoom, line))
 
   // Unlike io.save, this refuses /dev/stdout, where the legend would run on from the pixels.
   io.save_with(given.out.path(), fill: add => add(bytes)) catch e {
     return io.report(1, "fixmap: {e}")
   }
 
-  var printed = report.describe(map, site, bands, given.zoom, line is not none)
+  var printed = report.describe(map, layout, bands, given.zoom, line is not none)
   if study is some(wanted) { printed.add("\n{report.describe_study(map, wanted)}") }
   if not choices.is_empty() { printed.add("\n{report.describe_ranking(choices)}") }
   io.write_stdout(printed) catch e {

@@ -4,10 +4,10 @@ import system { Setting }
 import ./area { Area }
 import ./boundary
 import ./geometry { Length, Position }
+import ./layout { Degrees, Layout, Terrain }
 import ./palette { Bands }
 import ./picture { Zoom }
 import ./ranking { Choice, are_apart }
-import ./site { Degrees, Site, Terrain }
 import ./study { Study }
 import ./survey { Grid, Side }
 
@@ -119,8 +119,8 @@ pub GridSize is FromText {
 }
 
 // The layout has the -t towers, and no candidates.
-pub fn Options.site(self) -> Site {
-  Site {
+pub fn Options.layout(self) -> Layout {
+  Layout {
     towers: @towers,
     range: @range,
     bearing_error: @bearing_error,
@@ -154,5 +154,5 @@ pub fn Options.rank_choices(self, study: Study?) -> List<Choice> {
   proved require if study is some(wanted) { wanted.fits(@map_grid()) }
 
   (some(count), some(wanted)) = (@choose, study) else return []
-  ranking.rank(@site(), @candidates, count, @map_grid(), wanted)
+  ranking.rank(@layout(), @candidates, count, @map_grid(), wanted)
 }

@@ -1,8 +1,8 @@
-import ./samples { hills, site_of, tower_at }
-import ./site { Site }
+import ./layout { Layout }
+import ./samples { hills, layout_of, tower_at }
 
 const bands = Bands { width: 10.0 }
-const valley = site_of([tower_at((250, 150)), tower_at((650, 150))], hills(1), range: 500.0)
+const valley = layout_of([tower_at((250, 150)), tower_at((650, 150))], hills(1), range: 500.0)
 const grid = Grid { columns: 10, rows: 7, cell_size: 100.0 }
 
 // Returns the colours in one cell's square.
@@ -31,14 +31,14 @@ test "a cell's square is its shade, or the two colours of its hatching" {
 }
 
 // Draws one cell, with `#` for a pixel of the line's colour.
-fn pattern(site: Site, hatch: Hatch) -> List<Text> {
-  image = draw(Survey(site, Grid { columns: 1, rows: 1, cell_size: 300.0 }), [], bands, 9)
+fn pattern(layout: Layout, hatch: Hatch) -> List<Text> {
+  image = draw(Survey(layout, Grid { columns: 1, rows: 1, cell_size: 300.0 }), [], bands, 9)
   signs = image.pixels.map(pixel => if pixel == hatch.line { "#" } else { "." })
   List.filled_by(4, y => signs[9 * y..9 * y + 9].join(""))
 }
 
 test "each hatching slopes the way that the legend draws it" {
-  expect pattern(Site { ..valley, range: 1.0 }, out_of_reach_hatch)
+  expect pattern(Layout { ..valley, range: 1.0 }, out_of_reach_hatch)
     == ["##......#", "#......##", "......##.", ".....##.."]
   expect pattern(valley, unsafe_crossing_hatch)
     == ["##......#", ".##......", "..##.....", "...##...."]

@@ -5,7 +5,7 @@ import parallel
 import vectors { Vec2 }
 import ./coverage { Coverage, are_fixed, are_picks, picked, the_count_is_right }
 import ./geometry { Position }
-import ./site { Site, a_pair_ignores_other_masts, one_pair_is_enough }
+import ./layout { Layout, a_pair_ignores_other_masts, one_pair_is_enough }
 import ./study { Score, Study }
 import ./survey { Grid, Survey }
 
@@ -44,16 +44,18 @@ fn in_order(candidates: [Position]) -> List<Position> {
 }
 
 // Whether the choice has the score that a survey would give, with its sites added to the towers.
-pub spec fn Choice.is_scored_for(self, site: Site, grid: Grid, study: Study) -> Bool {
-  every layout: Site {
+pub spec fn Choice.is_scored_for(self, layout: Layout, grid: Grid, study: Study) -> Bool {
+  every joined: Layout {
     every map: Survey {
-      if layout.extends(site, @sites) and map.is_of(layout, grid) { study.is_score_of(map, @score) }
+      if joined.extends(layout, @sites) and map.is_of(joined, grid) {
+        study.is_score_of(map, @score)
+      }
     }
   }
 }
 
 fn score_choices(
-  site: Site,
+  layout: Layout,
   offered: [Position],
   ways: [List<Size>],
   grid: Grid,
@@ -65,27 +67,27 @@ fn score_choices(
   claim result.size == ways.size
   claim every at, choice in result { choice.picks == ways[at] }
   claim every choice in result { identical(choice.sites, picked(offered, choice.picks)) }
-  claim every choice in result { choice.is_scored_for(site, grid, study) }
+  claim every choice in result { choice.is_scored_for(layout, grid, study) }
 
   points = study.cells.map(cell => grid.centre_of(cell))
-  on_target = Coverage(site, offered, points, study.target)
-  usable = Coverage(site, offered, points, F64.infinity())
+  on_target = Coverage(layout, offered, points, study.target)
+  usable = Coverage(layout, offered, points, F64.infinity())
   choices = parallel.map(ways, picks => Choice {
     picks,
     sites: picks.map(at => offered[at]),
     score: Score { on_target: on_target.count(picks), usable: usable.count(picks) },
   })
 
-  prove every at, choice in choices { choice.is_scored_for(site, grid, study) } by {
-    the_score_is_right(choice, ways[at], on_target, usable, site, offered, points, grid, study)
+  prove every at, choice in choices { choice.is_scored_for(layout, grid, study) } by {
+    the_score_is_right(choice, ways[at], on_target, usable, layout, offered, points, grid, study)
   }
 
   choices
 }
 
-// Returns every choice of `count` candidates to join the towers of `site`, with the best first.
+// Returns every choice of `count` candidates to join the towers of `layout`, with the best first.
 pub fn rank(
-  site: Site,
+  layout: Layout,
   candidates: [Position],
   count: Size,
   grid: Grid,
@@ -108,7 +110,7 @@ pub fn rank(
     }
   }
 
-  claim every choice in result { choice.is_scored_for(site, grid, study) }
+  claim every choice in result { choice.is_scored_for(layout, grid, study) }
   claim every j, later in result {
     every i in 0..j {
       earlier = result[i]
@@ -118,7 +120,7 @@ pub fn rank(
 
   offered = in_order(candidates)
   var choices =
-    score_choices(site, offered, combinations(offered.size, count).sorted(), grid, study)
+    score_choices(layout, offered, combinations(offered.size, count).sorted(), grid, study)
 
   // The sort is stable, so choices that tie stay in the order of their sites.
   choices.sort_by(choice => (-choice.score.on_target, -choice.score.usable))
@@ -127,7 +129,7 @@ pub fn rank(
 
 // Whichever `count` candidates are surveyed, they put no more on target than the first choice does.
 pub proof fn no_choice_beats_the_first(
-  site: Site,
+  layout: Layout,
   candidates: [Position],
   grid: Grid,
   study: Study,
@@ -139,17 +141,17 @@ pub proof fn no_choice_beats_the_first(
     are_apart(candidates),
     study.fits(grid)
 
-  claim if rank(site, candidates, picks.size, grid, study) returns ranked
-      and Survey(site.joined_by(picked(in_order(candidates), picks)), grid) returns other
-      and Survey(site.joined_by(ranked[0].sites), grid) returns first
+  claim if rank(layout, candidates, picks.size, grid, study) returns ranked
+      and Survey(layout.joined_by(picked(in_order(candidates), picks)), grid) returns other
+      and Survey(layout.joined_by(ranked[0].sites), grid) returns first
       and study.score(other) returns other_score
       and study.score(first) returns first_score {
     other_score.on_target <= first_score.on_target
   }
 
-  ranked = rank(site, candidates, picks.size, grid, study)
+  ranked = rank(layout, candidates, picks.size, grid, study)
   if ranked.find_where(choice => choice.picks == picks) is some(at) {
-    prove study.is_score_of(Survey(site.joined_by(ranked[at].sites), grid), ranked[at].score)
-    prove study.is_score_of(Survey(site.joined_by(ranked[0].sites), grid), ranked[0].score)
+    prove study.is_score_of(Survey(layout.joined_by(ranked[at].sites), grid), ranked[at].score)
+    prove study.is_score_of(Survey(layout.joined_by(ranked[0].sites), grid), ranked[0].score)
   }
 }

@@ -1,5 +1,5 @@
 import ./fix { Crossing }
-import ./samples { flat, hills, site_of, tower_at }
+import ./samples { flat, hills, layout_of, tower_at }
 
 const small_grid = Grid { columns: 4, rows: 3, cell_size: 200.0 }
 
@@ -13,8 +13,8 @@ test "ties are broken by the sites' numbers, and minus zero is zero" {
   candidates = [(10.0, 0.0), (9.0, 0.0), (-0.0, 7.0), (0.0, -7.0), (-20.0, 0.0), (-3.0, 0.0)].map(
     ((x, y)) => Position { x, y }
   )
-  site = site_of([], flat, range: 1.0)
-  ranked = rank(site, candidates, 1, small_grid, Study(small_grid, none, 50.0))
+  layout = layout_of([], flat, range: 1.0)
+  ranked = rank(layout, candidates, 1, small_grid, Study(small_grid, none, 50.0))
   expect ranked.map(choice => choice.sites[0]) == [4, 5, 3, 2, 1, 0].map(at => candidates[at])
 }
 
@@ -26,7 +26,7 @@ type Metres = Int where 1 <= it <= 60
 
 // Surveys each choice in full, with its masts in the order that they were offered.
 fn model_rank(
-  site: Site,
+  layout: Layout,
   spots: [(Step, Step)],
   count: Int,
   study: Study,
@@ -39,8 +39,8 @@ fn model_rank(
     }
 
     if chosen.size != count { continue }
-    towers = chosen.map(spot => tower_at(spot, 100)) + site.towers
-    score = study.score(Survey(Site { ..site, towers }, small_grid))
+    towers = chosen.map(spot => tower_at(spot, 100)) + layout.towers
+    score = study.score(Survey(Layout { ..layout, towers }, small_grid))
     rows.push((-score.on_target, -score.usable, chosen.sorted()))
   }
 
@@ -59,12 +59,12 @@ test "the ranking is what a survey of every choice gives" (
 ) {
   offers = Set.of(drawn).keys()  // The command refuses two candidates on one spot.
   towers = masts.map(spot => tower_at(spot, 100))
-  site = site_of(towers, hills(seed, hill_size: 500.0), 600.0, threshold)
+  layout = layout_of(towers, hills(seed, hill_size: 500.0), 600.0, threshold)
   whole = Study(small_grid, none, F64(target))
   study = Study { ..whole, cells: whole.cells.filter(cell => cell != left_out % 12) }
   for count in 1..=offers.size {
-    ranked = rank(site, offers.map(spot => tower_at(spot, 100)), count, small_grid, study)
+    ranked = rank(layout, offers.map(spot => tower_at(spot, 100)), count, small_grid, study)
     expect ranked.map(choice => (choice.sites, choice.score))
-      == model_rank(site, offers, count, study)
+      == model_rank(layout, offers, count, study)
   }
 }

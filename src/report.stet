@@ -3,11 +3,11 @@ import codec
 import unicode
 import vectors { Vec2 }
 import ./fix { Crossing, Quality }
+import ./layout { Layout }
 import ./palette { Bands, Shade, band_count, shades }
 import ./picture { Zoom, has_spare_pixels, out_of_reach_hatch, shows, unsafe_crossing_hatch }
 import ./ppm { Colour }
 import ./ranking { Choice }
-import ./site { Site }
 import ./statistics { CellError }
 import ./study { Study }
 import ./survey { Survey }
@@ -98,9 +98,9 @@ fn entries(cells: [Quality], threshold: Crossing, bands: Bands) -> List<Entry> {
   shaded + [unsafe_crossing, out_of_reach]
 }
 
-fn legend(map: Survey, site: Site, bands: Bands) -> Text {
+fn legend(map: Survey, layout: Layout, bands: Bands) -> Text {
   var rows: List<List<Text>> = [["Colour", "Expected error", "Cells", "Share"]]
-  for entry in entries(map.cells, site.threshold, bands) {
+  for entry in entries(map.cells, layout.threshold, bands) {
     key = "{hex(entry.colour)}{entry.stripes}"
     rows.push([key, entry.label, entry.count.with_commas(), percent(entry.count, map.cells.size)])
   }
@@ -108,11 +108,11 @@ fn legend(map: Survey, site: Site, bands: Bands) -> Text {
   unicode.format_table(rows, [:left, :left, :right, :right])
 }
 
-fn summary(map: Survey, site: Site) -> Text {
+fn summary(map: Survey, layout: Layout) -> Text {
   (grid, found) = (map.grid, statistics.of(map.cells))
   var rows: List<List<Text>> = [
     ["Map", "{grid.columns} x {grid.rows} cells of {metres(grid.cell_size)}"],
-    ["Towers", "{site.towers.size}, with a range of {metres(site.range)}"],
+    ["Towers", "{layout.towers.size}, with a range of {metres(layout.range)}"],
     ["Usable", share(found?.usable else 0, map.cells.size)],
   ]
 
@@ -139,9 +139,9 @@ fn area_line(zoom: Zoom) -> Text {
   "A teal line is the edge of the study area."
 }
 
-pub fn describe(map: Survey, site: Site, bands: Bands, zoom: Zoom, shows_area: Bool) -> Text {
+pub fn describe(map: Survey, layout: Layout, bands: Bands, zoom: Zoom, shows_area: Bool) -> Text {
   area_key = if shows_area { "{area_line(zoom)}\n" } else { "" }
-  "{legend(map, site, bands)}{tower_line(zoom)}\n{area_key}\n{summary(map, site)}"
+  "{legend(map, layout, bands)}{tower_line(zoom)}\n{area_key}\n{summary(map, layout)}"
 }
 
 pub fn describe_study(map: Survey, study: Study) -> Text {

@@ -1,7 +1,7 @@
 // Ground and towers that the tests of several modules share.
 import ./fix { Crossing }
 import ./geometry { Length, Position }
-import ./site { Degrees, Site, Terrain }
+import ./layout { Degrees, Layout, Terrain }
 
 pub const flat = Terrain { seed: 0, max_bias: 0.0, hill_size: 1000.0 }
 
@@ -15,11 +15,11 @@ pub fn tower_at(spot: (Int, Int), spacing: Int = 1) -> Position {
   Position { x: F64(spacing * spot.0), y: F64(spacing * spot.1) }
 }
 
-pub fn site_of(
+pub fn layout_of(
   towers: [Position],
   terrain: Terrain,
   range: Length = 1000.0,
   threshold: Crossing = 300,
-) -> Site {
-  Site { towers, range, bearing_error: 2.0, threshold, terrain }
+) -> Layout {
+  Layout { towers, range, bearing_error: 2.0, threshold, terrain }
 }

@@ -1,11 +1,11 @@
 import ./geometry { Position }
-import ./samples { flat, site_of }
+import ./samples { flat, layout_of }
 
 // The first cell is north of the towers, and the second is on the line between them.
 fn two_cells(threshold: Int) -> Survey {
   towers = [Position { x: -50.0, y: 50.0 }, Position { x: 150.0, y: 50.0 }]
-  site = site_of(towers, flat, 500.0, threshold)
-  Survey(site, Grid { columns: 1, rows: 2, cell_size: 100.0 })
+  layout = layout_of(towers, flat, 500.0, threshold)
+  Survey(layout, Grid { columns: 1, rows: 2, cell_size: 100.0 })
 }
 
 test "an error of exactly the target is on target, and isn't rounded to get there" {

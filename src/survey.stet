@@ -4,7 +4,7 @@ import parallel
 import vectors { Vec2, vec2 }
 import ./fix { Quality }
 import ./geometry { Length, Place }
-import ./site { Site }
+import ./layout { Layout }
 
 // This limit keeps a picture's size in bytes within an Int.
 pub type Side = Int where 1 <= it <= 1_000_000
@@ -41,23 +41,23 @@ pub fn Grid.north_east_corner(self) -> Place {
 pub type Survey { pub readonly grid: Grid, pub readonly cells: List<Quality> }
   claim @cells.size == @grid.columns * @grid.rows
 
-pub spec fn Survey.is_of(self, site: Site, grid: Grid) -> Bool {
+pub spec fn Survey.is_of(self, layout: Layout, grid: Grid) -> Bool {
   identical(@grid, grid) and every cell, quality in @cells {
-    site.quality_at(grid.centre_of(cell)) returns _
-      and identical(quality, site.quality_at(grid.centre_of(cell)))
+    layout.quality_at(grid.centre_of(cell)) returns _
+      and identical(quality, layout.quality_at(grid.centre_of(cell)))
   }
 }
 
 // Judges each cell at its centre.
-pub fn Survey.new(site: Site, grid: Grid) -> Survey uses nothing {
+pub fn Survey.new(layout: Layout, grid: Grid) -> Survey uses nothing {
   claim identical(result.grid, grid)
   claim every cell, quality in result.cells {
-    identical(quality, site.quality_at(grid.centre_of(cell)))
+    identical(quality, layout.quality_at(grid.centre_of(cell)))
   }
 
-  claim result.is_of(site, grid)
+  claim result.is_of(layout, grid)
 
   cells =
-    parallel.filled_by(grid.columns * grid.rows, cell => site.quality_at(grid.centre_of(cell)))
+    parallel.filled_by(grid.columns * grid.rows, cell => layout.quality_at(grid.centre_of(cell)))
   Survey { grid, cells }
 }

@@ -1,5 +1,5 @@
 import ./geometry { Position }
-import ./samples { flat, site_of, tower_at }
+import ./samples { flat, layout_of, tower_at }
 
 test "cells are numbered from the north-west, and measured from the south-west" {
   grid = Grid { columns: 3, rows: 2, cell_size: 10.0 }
@@ -9,8 +9,8 @@ test "cells are numbered from the north-west, and measured from the south-west" 
 }
 
 test "two towers leave their baseline and the far ground hatched" {
-  site = site_of([tower_at((250, 150)), tower_at((650, 150))], flat, range: 500.0)
-  survey = Survey(site, Grid { columns: 10, rows: 7, cell_size: 100.0 })
+  layout = layout_of([tower_at((250, 150)), tower_at((650, 150))], flat, range: 500.0)
+  survey = Survey(layout, Grid { columns: 10, rows: 7, cell_size: 100.0 })
   signs = survey.cells.map(quality => match quality {
     :out_of_reach => "."
     :unsafe_crossing => "/"
@@ -48,11 +48,11 @@ test "decimal lengths are judged as whole numbers would be" (
   unit: Unit,
 ) {
   towers = spots.map(((x, y)) => Position { x: as_typed(x, unit), y: as_typed(y, unit) })
-  site = site_of(towers, flat, range: as_typed(reach, unit), threshold: 0)
+  layout = layout_of(towers, flat, range: as_typed(reach, unit), threshold: 0)
   grid = Grid { columns: 8, rows: 8, cell_size: as_typed(2, unit) }
 
   // This close to the towers, bearings that cross at all do so at more than a tenth of a degree.
-  (lenient, strict) = (Survey(site, grid), Survey(Site { ..site, threshold: 1 }, grid))
+  (lenient, strict) = (Survey(layout, grid), Survey(Layout { ..layout, threshold: 1 }, grid))
   for cell in 0..64 {
     offsets = spots.map(((x, y)) => (2 * (cell % 8) + 1 - x, 15 - 2 * (cell / 8) - y))
     seen = offsets.filter(((east, north)) => east * east + north * north <= reach * reach)
@@ -83,7 +83,7 @@ test "towers in line with a cell give no fix, at any slope" (
     y: as_typed(1 + steps * north, unit),
   })
 
-  site = Site { towers, range: 1e9, bearing_error: 0.0, threshold: 0, terrain: flat }
-  survey = Survey(site, Grid { columns: 1, rows: 1, cell_size: as_typed(2, unit) })
+  layout = Layout { towers, range: 1e9, bearing_error: 0.0, threshold: 0, terrain: flat }
+  survey = Survey(layout, Grid { columns: 1, rows: 1, cell_size: as_typed(2, unit) })
   expect survey.cells[0] == :usable(F64.infinity())
 }

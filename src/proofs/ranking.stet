@@ -41,20 +41,20 @@ proof fn both_halves_are_complete(
 proof fn a_survey_has_the_count(
   table_of_pairs: Coverage,
   picks: [Size],
-  site: Site,
+  layout: Layout,
   offered: [Position],
   points: [Vec2<F64>],
   grid: Grid,
   study: Study,
-  layout: Site,
+  joined: Layout,
   map: Survey,
   limit: F64,
 ) {
   require picks.size > 0, are_picks(picks, offered.size), study.fits(grid)
   require points.size == study.cells.size,
     every at, cell in study.cells { identical(points[at], grid.centre_of(cell)) }
-  require table_of_pairs.is_of(site, offered, points, limit)
-  require layout.extends(site, picked(offered, picks)), map.is_of(layout, grid)
+  require table_of_pairs.is_of(layout, offered, points, limit)
+  require joined.extends(layout, picked(offered, picks)), map.is_of(joined, grid)
 
   claim table_of_pairs.count_marked(picks)
     == study.cells.count(cell => map.cells.get(cell) is some(:usable(error)) and error <= limit)
@@ -62,13 +62,13 @@ proof fn a_survey_has_the_count(
   masts = picked(offered, picks)
   flags = study.cells.map(cell => map.cells.get(cell) is some(:usable(error)) and error <= limit)
   prove every at, point in points {
-    flags[at] == site.any_pair_fixes(site.towers + masts, point, limit)
+    flags[at] == layout.any_pair_fixes(layout.towers + masts, point, limit)
   } by {
-    one_pair_is_enough(layout, point, limit)
-    a_pair_ignores_other_masts(layout, site, masts, point, limit)
+    one_pair_is_enough(joined, point, limit)
+    a_pair_ignores_other_masts(joined, layout, masts, point, limit)
   }
 
-  the_count_is_right(table_of_pairs, site, offered, points, limit, picks, flags)
+  the_count_is_right(table_of_pairs, layout, offered, points, limit, picks, flags)
 }
 
 proof fn the_score_is_right(
@@ -76,7 +76,7 @@ proof fn the_score_is_right(
   picks: [Size],
   on_target: Coverage,
   usable: Coverage,
-  site: Site,
+  layout: Layout,
   offered: [Position],
   points: [Vec2<F64>],
   grid: Grid,
@@ -85,33 +85,33 @@ proof fn the_score_is_right(
   require picks.size > 0, are_picks(picks, offered.size), study.fits(grid)
   require points.size == study.cells.size,
     every at, cell in study.cells { identical(points[at], grid.centre_of(cell)) }
-  require on_target.is_of(site, offered, points, study.target),
-    usable.is_of(site, offered, points, F64.infinity())
+  require on_target.is_of(layout, offered, points, study.target),
+    usable.is_of(layout, offered, points, F64.infinity())
   require identical(choice.sites, picked(offered, picks))
   require choice.score.on_target == on_target.count_marked(picks),
     choice.score.usable == usable.count_marked(picks)
 
-  claim choice.is_scored_for(site, grid, study)
+  claim choice.is_scored_for(layout, grid, study)
 
-  prove every layout: Site {
+  prove every joined: Layout {
     every map: Survey {
-      if layout.extends(site, choice.sites) and map.is_of(layout, grid) {
+      if joined.extends(layout, choice.sites) and map.is_of(joined, grid) {
         study.is_score_of(map, choice.score)
       }
     }
   } by {
     a_survey_has_the_count(
-      on_target, picks, site, offered, points, grid, study, layout, map, study.target,
+      on_target, picks, layout, offered, points, grid, study, joined, map, study.target,
     )
     a_survey_has_the_count(
       usable,
       picks,
-      site,
+      layout,
       offered,
       points,
       grid,
       study,
-      layout,
+      joined,
       map,
       F64.infinity(),
     )

@@ -1,5 +1,5 @@
 import vectors { vec2 }
-import ./samples { flat, hills, site_of, tower_at }
+import ./samples { flat, hills, layout_of, tower_at }
 
 // With so few spots, towers often share one, line up, or stand on the animal.
 type Step = Int where 0 <= it <= 6
@@ -8,14 +8,14 @@ type Spot = (Step, Step)
 fn point_at(spot: Spot) -> Vec2<F64> { vec2(F64(200 * spot.0), F64(200 * spot.1)) }
 
 test "a tower reaches as far as its range, and no further" {
-  site = site_of([Position { x: 0.0, y: 0.0 }, Position { x: 1200.0, y: 0.0 }], flat)
-  expect site.quality_at(vec2(600.0, 800.0)) is :usable(_)
-  expect site.quality_at(vec2(600.0, 800.001)) is :out_of_reach
+  layout = layout_of([Position { x: 0.0, y: 0.0 }, Position { x: 1200.0, y: 0.0 }], flat)
+  expect layout.quality_at(vec2(600.0, 800.0)) is :usable(_)
+  expect layout.quality_at(vec2(600.0, 800.001)) is :out_of_reach
 }
 
 test "on flat ground, the error is the textbook's" {
-  site = site_of([Position { x: -300.0, y: 0.0 }, Position { x: 0.0, y: -400.0 }], flat)
-  :usable(error) = site.quality_at(vec2(0.0, 0.0)) else panic("it's hatched")
+  layout = layout_of([Position { x: -300.0, y: 0.0 }, Position { x: 0.0, y: -400.0 }], flat)
+  :usable(error) = layout.quality_at(vec2(0.0, 0.0)) else panic("it's hatched")
   expect error.is_near(17.453, 0.001)  // This is 2 degrees at 500 m.
 }
 
@@ -46,16 +46,16 @@ test "the hatching matches a plain model" (
   seed: u64?,
 ) {
   terrain = hills(seed)
-  site = site_of(towers.map(spot => tower_at(spot, 200)), terrain, threshold: threshold)
-  expect site.quality_at(point_at(animal)).is_hatched()
+  layout = layout_of(towers.map(spot => tower_at(spot, 200)), terrain, threshold: threshold)
+  expect layout.quality_at(point_at(animal)).is_hatched()
     == model_is_hatched(towers, animal, terrain, threshold)
 }
 
 test "the order of the towers doesn't matter" (spots: List<Spot>, animal: Spot, seed: u64?) {
   terrain = hills(seed)
   towers = spots.map(spot => tower_at(spot, 200))
-  expect site_of(towers, terrain).quality_at(point_at(animal))
-    == site_of(towers.reversed(), terrain).quality_at(point_at(animal))
+  expect layout_of(towers, terrain).quality_at(point_at(animal))
+    == layout_of(towers.reversed(), terrain).quality_at(point_at(animal))
 }
 
 test "another tower never makes a place worse" (
@@ -65,8 +65,8 @@ test "another tower never makes a place worse" (
   seed: u64,
 ) {
   towers = spots.map(spot => tower_at(spot, 200))
-  before = site_of(towers, hills(seed)).quality_at(point_at(animal))
-  after = site_of(towers + [tower_at(added, 200)], hills(seed)).quality_at(point_at(animal))
+  before = layout_of(towers, hills(seed)).quality_at(point_at(animal))
+  after = layout_of(towers + [tower_at(added, 200)], hills(seed)).quality_at(point_at(animal))
   if before is :usable(error) { expect after is :usable(new_error) and new_error <= error }
 }
 
@@ -79,8 +79,8 @@ test "a tower in line with another doesn't spoil a good fix" {
   ]
   for n in 1..=400 {
     terrain = Terrain { ..flat, max_bias: F64(n) * 1e-323 }
-    site = Site { towers, range: 500.0, bearing_error: 0.0, threshold: 0, terrain }
-    expect site.quality_at(vec2(50.0, 50.0)) is :usable(error) and error < 0.001
+    layout = Layout { towers, range: 500.0, bearing_error: 0.0, threshold: 0, terrain }
+    expect layout.quality_at(vec2(50.0, 50.0)) is :usable(error) and error < 0.001
   }
 }
 
@@ -105,7 +105,7 @@ test "the extremes of every range give an error that's a number" {
     hill_size: each(0.001, 1e9),
   }
 
-  site = Site { towers, range: 1e9, bearing_error: each(0.0, 90.0), threshold: 0, terrain }
-  :usable(error) = site.quality_at(vec2(0.0005, 0.0005)) else panic("it's hatched")
+  layout = Layout { towers, range: 1e9, bearing_error: each(0.0, 90.0), threshold: 0, terrain }
+  :usable(error) = layout.quality_at(vec2(0.0005, 0.0005)) else panic("it's hatched")
   expect error >= 0.0
 }

@@ -25,7 +25,7 @@ fn Terrain.bearing(self, tower: Position, animal: Vec2<F64>) -> Bearing {
   Bearing { actual, measured: actual.rotate(space.direction_from_degrees(bias)) }
 }
 
-pub data Site {
+pub data Layout {
   towers: List<Position>,
   range: Length,
   bearing_error: Degrees,  // This is the standard deviation of a bearing's random error.
@@ -33,22 +33,23 @@ pub data Site {
   terrain: Terrain,
 }
 
-// Whether this is `site`, with `masts` after its towers.
-pub spec fn Site.extends(self, site: Site, masts: [Position]) -> Bool {
-  identical(@towers, site.towers + masts) and identical(Site { ..self, towers: site.towers }, site)
+// Whether this is `layout`, with `masts` after its towers.
+pub spec fn Layout.extends(self, layout: Layout, masts: [Position]) -> Bool {
+  identical(@towers, layout.towers + masts)
+    and identical(Layout { ..self, towers: layout.towers }, layout)
 }
 
-pub fn Site.joined_by(self, masts: [Position]) -> Site {
+pub fn Layout.joined_by(self, masts: [Position]) -> Layout {
   claim result.extends(self, masts)
 
-  Site { ..self, towers: @towers + masts }
+  Layout { ..self, towers: @towers + masts }
 }
 
-fn Site.reaches(self, tower: Position, point: Vec2<F64>) -> Bool {
+fn Layout.reaches(self, tower: Position, point: Vec2<F64>) -> Bool {
   tower.offset_to(point).is_within(@range)
 }
 
-fn Site.bearings_of(self, point: Vec2<F64>) -> List<Bearing> {
+fn Layout.bearings_of(self, point: Vec2<F64>) -> List<Bearing> {
   claim every tower in @towers {
     if @reaches(tower, point) {
       any bearing in result { identical(bearing, @terrain.bearing(tower, point)) }
@@ -67,7 +68,7 @@ fn Site.bearings_of(self, point: Vec2<F64>) -> List<Bearing> {
   @towers.filter(tower => @reaches(tower, point)).map(tower => @terrain.bearing(tower, point))
 }
 
-pub fn Site.quality_at(self, point: Vec2<F64>) -> Quality uses nothing {
+pub fn Layout.quality_at(self, point: Vec2<F64>) -> Quality uses nothing {
   spec in_reach = @towers.count(tower => @reaches(tower, point))
   claim result.is_hatched()
     == (in_reach < 2 or fix.all_cross_below(@bearings_of(point), @threshold))
@@ -80,23 +81,29 @@ pub fn Site.quality_at(self, point: Vec2<F64>) -> Quality uses nothing {
 }
 
 // Returns none if the tower doesn't reach the point.
-pub fn Site.bearing_from(self, tower: Position, point: Vec2<F64>) -> Bearing? {
+pub fn Layout.bearing_from(self, tower: Position, point: Vec2<F64>) -> Bearing? {
   if @reaches(tower, point) { @terrain.bearing(tower, point) } else { none }
 }
 
 // Whether there are two bearings, which cross safely and have an error of at most `limit`.
-pub fn Site.meet_within(self, first: Bearing?, second: Bearing?, limit: F64) -> Bool {
+pub fn Layout.meet_within(self, first: Bearing?, second: Bearing?, limit: F64) -> Bool {
   first is some(a)
     and second is some(b)
     and fix.crossing_of(a, b) >= @threshold
     and fix.expected_error(a, b, @bearing_error.to_radians()) <= limit
 }
 
-pub spec fn Site.pair_fixes(self, a: Position, b: Position, point: Vec2<F64>, limit: F64) -> Bool {
+pub spec fn Layout.pair_fixes(
+  self,
+  a: Position,
+  b: Position,
+  point: Vec2<F64>,
+  limit: F64,
+) -> Bool {
   @meet_within(@bearing_from(a, point), @bearing_from(b, point), limit)
 }
 
-pub spec fn Site.any_pair_fixes(self, masts: [Position], point: Vec2<F64>, limit: F64) -> Bool {
+pub spec fn Layout.any_pair_fixes(self, masts: [Position], point: Vec2<F64>, limit: F64) -> Bool {
   any j in 0..masts.size {
     any i in 0..j { @pair_fixes(masts[i], masts[j], point, limit) }
   }
@@ -114,66 +121,75 @@ proof fn pairs_of_filter<T: Exact>(xs: [T], keep: fn(T) -> Bool, is_good: fn(T, 
 }
 
 // A place is within a limit just when some two of the towers would put it there by themselves.
-pub proof fn one_pair_is_enough(site: Site, point: Vec2<F64>, limit: F64) {
-  claim if site.quality_at(point) returns quality {
-    quality.is_within(limit) == site.any_pair_fixes(site.towers, point, limit)
+pub proof fn one_pair_is_enough(layout: Layout, point: Vec2<F64>, limit: F64) {
+  claim if layout.quality_at(point) returns quality {
+    quality.is_within(limit) == layout.any_pair_fixes(layout.towers, point, limit)
   }
 
-  near = site.towers.filter(tower => site.reaches(tower, point))
-  bearings = site.bearings_of(point)
+  near = layout.towers.filter(tower => layout.reaches(tower, point))
+  bearings = layout.bearings_of(point)
   prove bearings.size == near.size
-  prove every i in 0..near.size { identical(bearings[i], site.terrain.bearing(near[i], point)) }
-  prove every i in 0..near.size { site.reaches(near[i], point) }
+  prove every i in 0..near.size {
+    identical(bearings[i], layout.terrain.bearing(near[i], point))
+  }
+
+  prove every i in 0..near.size { layout.reaches(near[i], point) }
   prove every j in 0..near.size {
     every i in 0..j {
-      site.pair_fixes(near[i], near[j], point, limit)
-        == site.meet_within(bearings[i], bearings[j], limit)
+      layout.pair_fixes(near[i], near[j], point, limit)
+        == layout.meet_within(bearings[i], bearings[j], limit)
     }
   }
 
-  prove site.quality_at(point).is_within(limit) == any j in 0..bearings.size {
-    any i in 0..j { site.meet_within(bearings[i], bearings[j], limit) }
+  prove layout.quality_at(point).is_within(limit) == any j in 0..bearings.size {
+    any i in 0..j { layout.meet_within(bearings[i], bearings[j], limit) }
   }
 
-  prove site.quality_at(point).is_within(limit) == site.any_pair_fixes(near, point, limit)
+  prove layout.quality_at(point).is_within(limit) == layout.any_pair_fixes(near, point, limit)
   pairs_of_filter(
-    site.towers,
-    tower => site.reaches(tower, point),
-    (a, b) => site.pair_fixes(a, b, point, limit),
+    layout.towers,
+    tower => layout.reaches(tower, point),
+    (a, b) => layout.pair_fixes(a, b, point, limit),
   )
 }
 
 pub proof fn a_pair_ignores_other_masts(
-  more: Site,
-  site: Site,
+  more: Layout,
+  layout: Layout,
   masts: [Position],
   point: Vec2<F64>,
   limit: F64,
 ) {
-  require more.extends(site, masts)
+  require more.extends(layout, masts)
 
   claim more.any_pair_fixes(more.towers, point, limit)
-    == site.any_pair_fixes(site.towers + masts, point, limit)
+    == layout.any_pair_fixes(layout.towers + masts, point, limit)
 
   prove every a in more.towers {
     every b in more.towers {
-      more.pair_fixes(a, b, point, limit) == site.pair_fixes(a, b, point, limit)
+      more.pair_fixes(a, b, point, limit) == layout.pair_fixes(a, b, point, limit)
     }
   }
 }
 
-// `more` is `site` with one more tower, anywhere in its list.
-pub proof fn another_tower_is_never_worse(site: Site, more: Site, at: Size, point: Vec2<F64>) {
-  require at < more.towers.size, identical(site, Site { ..more, towers: more.towers.without(at) })
+// `more` is `layout` with one more tower, anywhere in its list.
+pub proof fn another_tower_is_never_worse(
+  layout: Layout,
+  more: Layout,
+  at: Size,
+  point: Vec2<F64>,
+) {
+  require at < more.towers.size,
+    identical(layout, Layout { ..more, towers: more.towers.without(at) })
 
-  claim if site.quality_at(point) returns before and more.quality_at(point) returns after {
+  claim if layout.quality_at(point) returns before and more.quality_at(point) returns after {
     fix.is_no_worse(after, before)
   }
 
   (earlier, added, later) = (more.towers[..at], more.towers[at], more.towers[at + 1..])
-  (fewer_bearings, more_bearings) = (site.bearings_of(point), more.bearings_of(point))
+  (fewer_bearings, more_bearings) = (layout.bearings_of(point), more.bearings_of(point))
   prove identical(more.towers, earlier + [added] + later)
-  prove identical(site.towers, earlier + later)
+  prove identical(layout.towers, earlier + later)
   filter_join(earlier, later, tower => more.reaches(tower, point))
   filter_join(earlier + [added], later, tower => more.reaches(tower, point))
   filter_join(earlier, [added], tower => more.reaches(tower, point))
