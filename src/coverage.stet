@@ -194,7 +194,7 @@ pub fn Coverage.new(
   Coverage { blocks }
 }
 
-// Whether `picks` has the positions of some of `total` candidates, in rising order.
+// Whether `picks` has the indexes of some of `total` candidates, in rising order.
 pub spec fn are_picks(picks: [Size], total: Int) -> Bool {
   every b in 0..picks.size {
     picks[b] < total and every a in 0..b { picks[a] < picks[b] }
@@ -222,7 +222,7 @@ pub spec fn Coverage.count_marked(self, picks: [Size]) -> Int {
   @blocks.sum(block => block.count_marked(picks))
 }
 
-// `picks` has the positions of one or more candidates, in rising order.
+// `picks` has the indexes of one or more candidates, in rising order.
 pub fn Coverage.count(self, picks: [Size]) -> Size {
   claim result == @count_marked(picks)
 

@@ -1,4 +1,4 @@
-// Judges the fix that a set of bearings gives at one place. Lengths are in metres.
+// Judges the fix that a set of bearings gives at one point. Lengths are in metres.
 import vectors { Vec2 }
 import extra/space
 
@@ -13,7 +13,7 @@ pub type ExpectedError = F64 where it >= 0.0
 pub data Bearing { actual: Vec2<F64>, measured: Vec2<F64> }
 
 pub data Quality =
-  | out_of_reach           // Fewer than two towers reach the place.
+  | out_of_reach           // Fewer than two towers reach the point.
   | unsafe_crossing        // No pair of bearings crosses at a safe angle.
   | usable(ExpectedError)  // This is the best pair's expected error.
 
@@ -64,7 +64,7 @@ spec fn is_no_better(
   crossing_of(a, b) < threshold or (best is some(error) and error <= expected_error(a, b, spread))
 }
 
-// `bearings` has one bearing for each tower that reaches the place. The best pair is the safe one
+// `bearings` has one bearing for each tower that reaches the point. The best pair is the safe one
 // with the smallest error, and not the widest crossing, which often comes from far towers.
 pub fn assess(bearings: [Bearing], spread: F64, threshold: Crossing) -> Quality {
   claim result.is_hatched() == (bearings.size < 2 or all_cross_below(bearings, threshold))

@@ -120,7 +120,7 @@ proof fn pairs_of_filter<T: Exact>(xs: [T], keep: fn(T) -> Bool, is_good: fn(T, 
     }
 }
 
-// A place is within a limit just when some two of the towers would put it there by themselves.
+// A point is within a limit just when some two of the towers would put it there by themselves.
 pub proof fn one_pair_is_enough(layout: Layout, point: Vec2<F64>, limit: F64) {
   claim if layout.quality_at(point) returns quality {
     quality.is_within(limit) == layout.any_pair_fixes(layout.towers, point, limit)
@@ -194,11 +194,9 @@ pub proof fn another_tower_is_never_worse(
   filter_join(earlier + [added], later, tower => more.reaches(tower, point))
   filter_join(earlier, [added], tower => more.reaches(tower, point))
   if more.reaches(added, point) {
-    position = earlier.filter(tower => more.reaches(tower, point)).size
+    index = earlier.filter(tower => more.reaches(tower, point)).size
     spread = more.bearing_error.to_radians()
-    fix.another_bearing_is_never_worse(
-      fewer_bearings, more_bearings, position, spread, more.threshold,
-    )
+    fix.another_bearing_is_never_worse(fewer_bearings, more_bearings, index, spread, more.threshold)
   } else {
     prove identical(fewer_bearings, more_bearings)
   }

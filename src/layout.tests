@@ -58,7 +58,7 @@ test "the order of the towers doesn't matter" (spots: List<Spot>, animal: Spot, 
     == layout_of(towers.reversed(), terrain).quality_at(point_at(animal))
 }
 
-test "another tower never makes a place worse" (
+test "another tower never makes a point worse" (
   spots: List<Spot>,
   added: Spot,
   animal: Spot,

@@ -10,24 +10,24 @@ import ./survey { Grid, Survey }
 // The pixels along a cell's side. This limit keeps a picture's size in bytes within an Int.
 pub type Zoom = Int where 1 <= it <= 1000
 
-pub data Hatch { line: Colour, ground: Colour }
+pub data Hatch { stripe: Colour, ground: Colour }
 
 pub const out_of_reach_hatch = Hatch {
-  line: Colour { red: 170, green: 170, blue: 170 },
+  stripe: Colour { red: 170, green: 170, blue: 170 },
   ground: Colour { red: 232, green: 232, blue: 232 },
 }
 
 pub const unsafe_crossing_hatch = Hatch {
-  line: Colour { red: 60, green: 96, blue: 150 },
+  stripe: Colour { red: 60, green: 96, blue: 150 },
   ground: Colour { red: 190, green: 210, blue: 235 },
 }
 
-// `across` counts pixels across the lines.
+// `across` counts pixels across the stripes.
 fn Hatch.colour_at(self, across: Int) -> Colour {
-  if across.floor_mod(8) < 2 { @line } else { @ground }
+  if across.floor_mod(8) < 2 { @stripe } else { @ground }
 }
 
-spec fn Hatch.has(self, colour: Colour) -> Bool { colour == @line or colour == @ground }
+spec fn Hatch.has(self, colour: Colour) -> Bool { colour == @stripe or colour == @ground }
 
 // Whether a pixel of this colour tells the truth about its cell.
 pub spec fn shows(colour: Colour, quality: Quality, bands: Bands) -> Bool {
@@ -68,18 +68,18 @@ pub proof fn a_colour_has_one_meaning(colour: Colour, a: Quality, b: Quality, ba
 }
 
 // Returns where a tower is, in pixels from the picture's top left corner.
-fn place(tower: Position, grid: Grid, zoom: Zoom) -> Vec2<F64> {
+fn mark_centre(tower: Position, grid: Grid, zoom: Zoom) -> Vec2<F64> {
   vec2(tower.x / grid.cell_size, F64(grid.rows) - tower.y / grid.cell_size) * F64(zoom)
 }
 
-fn is_near_any(point: Vec2<F64>, places: [Vec2<F64>], radius: F64) -> Bool {
-  places.any(spot => (spot - point).length_squared() <= radius * radius)
+fn is_near_any(point: Vec2<F64>, centres: [Vec2<F64>], radius: F64) -> Bool {
+  centres.any(centre => (centre - point).length_squared() <= radius * radius)
 }
 
-fn tower_colour_at(places: [Vec2<F64>], x: Size, y: Size) -> Colour? {
+fn tower_colour_at(centres: [Vec2<F64>], x: Size, y: Size) -> Colour? {
   centre = vec2(F64(x) + 0.5, F64(y) + 0.5)
-  if not is_near_any(centre, places, 7.0) { return none }
-  if is_near_any(centre, places, 4.0) { tower_dot } else { tower_ring }
+  if not is_near_any(centre, centres, 7.0) { return none }
+  if is_near_any(centre, centres, 4.0) { tower_dot } else { tower_ring }
 }
 
 // A tower's mark leaves this pixel of each cell alone, so that it never hides a whole cell.
@@ -133,11 +133,11 @@ fn covers_rest_of_cell(
 ) -> Bool {
   claim result == is_last_of_cell(line, towers, grid, zoom, left, top)
 
-  places = towers.map(tower => place(tower, grid, zoom))
+  centres = towers.map(tower => mark_centre(tower, grid, zoom))
   for y in top..top + zoom {
     for x in left..left + zoom {
       if (x == left and y == top) or line[y * (grid.columns * zoom) + x] { continue }
-      if tower_colour_at(places, x, y) is none { return false }
+      if tower_colour_at(centres, x, y) is none { return false }
       prove has_tower_within(7.0, towers, grid, zoom, x, y)
     }
   }
@@ -204,11 +204,11 @@ pub fn draw(
     }
   }
 
-  places = towers.map(tower => place(tower, map.grid, zoom))
+  centres = towers.map(tower => mark_centre(tower, map.grid, zoom))
   (width, height) = (map.grid.columns * zoom, map.grid.rows * zoom)
   pixels = parallel.filled_by(width * height, at => {
     (x, y) = (at % width, at / width)
-    if not is_cell_corner(x, y, zoom) and tower_colour_at(places, x, y) is some(mark) {
+    if not is_cell_corner(x, y, zoom) and tower_colour_at(centres, x, y) is some(mark) {
       return mark
     }
 

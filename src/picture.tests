@@ -21,8 +21,8 @@ test "a cell's square is its shade, or the two colours of its hatching" {
   expect (image.width, image.height) == (50, 35)
   for cell, quality in map.cells {
     expected: List<Colour> = match quality {
-      :out_of_reach => [out_of_reach_hatch.line, out_of_reach_hatch.ground]
-      :unsafe_crossing => [unsafe_crossing_hatch.line, unsafe_crossing_hatch.ground]
+      :out_of_reach => [out_of_reach_hatch.stripe, out_of_reach_hatch.ground]
+      :unsafe_crossing => [unsafe_crossing_hatch.stripe, unsafe_crossing_hatch.ground]
       :usable(error) => [bands.colour_of(error)]
     }
 
@@ -30,10 +30,10 @@ test "a cell's square is its shade, or the two colours of its hatching" {
   }
 }
 
-// Draws one cell, with `#` for a pixel of the line's colour.
+// Draws one cell, with `#` for a pixel of a stripe.
 fn pattern(layout: Layout, hatch: Hatch) -> List<Text> {
   image = draw(Survey(layout, Grid { columns: 1, rows: 1, cell_size: 300.0 }), [], bands, 9)
-  signs = image.pixels.map(pixel => if pixel == hatch.line { "#" } else { "." })
+  signs = image.pixels.map(pixel => if pixel == hatch.stripe { "#" } else { "." })
   List.filled_by(4, y => signs[9 * y..9 * y + 9].join(""))
 }
 
@@ -53,9 +53,9 @@ fn gap(a: Colour, b: Colour) -> Int {
 // A small cell may hold only one of its hatching's colours, so merely unequal ones wouldn't do.
 test "a hatching's colours are plainly apart from each other, and from every shade" {
   hatch = each(out_of_reach_hatch, unsafe_crossing_hatch)
-  expect gap(hatch.line, hatch.ground) >= 150
+  expect gap(hatch.stripe, hatch.ground) >= 150
   for shade in shades {
-    expect gap(shade, hatch.line) >= 60 and gap(shade, hatch.ground) >= 60
+    expect gap(shade, hatch.stripe) >= 60 and gap(shade, hatch.ground) >= 60
   }
 }
 
@@ -74,15 +74,15 @@ test "a tower is marked where it stands, and nothing further off changes" {
 type Metres = Int where -10 <= it <= 50
 
 // The claim on `draw` works in pixels and floats, as the code does. This works in whole metres.
-test "each tower's mark is centred on its place in metres" (places: List<(Metres, Metres)>) {
-  towers = places.map(spot => tower_at(spot))
+test "each tower's mark is centred on its position in metres" (spots: List<(Metres, Metres)>) {
+  towers = spots.map(spot => tower_at(spot))
   image = draw(Survey(valley, Grid { columns: 5, rows: 3, cell_size: 8.0 }), towers, bands, 8)
   for at, pixel in image.pixels {
     (west, north) = (at % 40, 24 - at / 40)
     if west % 8 == 0 and north % 8 == 0 { continue }
 
     // Lengths are doubled, since a pixel's centre is half a metre in from its edges.
-    squares = places.map(((x, y)) => (2 * (x - west) - 1).pow(2) + (2 * (y - north) + 1).pow(2))
+    squares = spots.map(((x, y)) => (2 * (x - west) - 1).pow(2) + (2 * (y - north) + 1).pow(2))
     expect (pixel == tower_dot) == squares.any(square => square <= 8 * 8)
     expect (pixel == tower_dot or pixel == tower_ring) == squares.any(square => square <= 14 * 14)
   }
@@ -99,7 +99,7 @@ test "a tower's mark never hides a whole cell" {
 
 test "the line is plainly apart from every shade, hatching and mark" {
   hatch = each(out_of_reach_hatch, unsafe_crossing_hatch)
-  for colour in shades[..] + [hatch.line, hatch.ground, tower_dot, tower_ring] {
+  for colour in shades[..] + [hatch.stripe, hatch.ground, tower_dot, tower_ring] {
     expect gap(colour, teal) >= 120
   }
 }
@@ -134,11 +134,11 @@ type SmallZoom = Int where 1 <= it <= 4
 
 test "whatever the line covers, every cell still shows, and nothing else changes" (
   gaps: Gaps,
-  places: List<(Metres, Metres)>,
+  spots: List<(Metres, Metres)>,
   zoom: SmallZoom,
 ) {
   map = Survey(valley, Grid { columns: 5, rows: 3, cell_size: 100.0 })
-  towers = places.map(spot => tower_at(spot, 12))
+  towers = spots.map(spot => tower_at(spot, 12))
   line = List.filled_by(15 * zoom * zoom, at => not gaps.has(u8(at)))
   (plain, marked) = (draw(map, [], bands, zoom), draw(map, towers, bands, zoom))
   lined = draw(map, towers, bands, zoom, line)

@@ -9,7 +9,7 @@ import ./layout { Layout, a_pair_ignores_other_masts, one_pair_is_enough }
 import ./study { Score, Study }
 import ./survey { Grid, Survey }
 
-// `sites` are the chosen candidates, sorted by X and then Y. `picks` are their positions among all
+// `sites` are the chosen candidates, sorted by X and then Y. `picks` are their indexes among all
 // the candidates in that order, so comparing two choices' picks compares their sites.
 pub data Choice { picks: List<Size>, sites: List<Position>, score: Score }
 
@@ -34,13 +34,13 @@ fn combinations(total: Size, count: Size) -> List<List<Size>> {
 }
 
 pub fn are_apart(candidates: [Position]) -> Bool {
-  Set.of(candidates.map(tower => tower.place())).size == candidates.size
+  Set.of(candidates.map(site => site.place())).size == candidates.size
 }
 
 fn in_order(candidates: [Position]) -> List<Position> {
   claim is_permutation(result, candidates)
 
-  candidates.sorted_by(tower => tower.place())
+  candidates.sorted_by(site => site.place())
 }
 
 // Whether the choice has the score that a survey would give, with its sites added to the towers.

@@ -38,7 +38,7 @@ fn tally(cells: [Quality], bands: Bands) -> Tally {
 // Rounds away the noise in a product such as 3 * 0.1.
 fn metres(length: F64) -> Text { "{length.round_to(6)} m" }
 
-fn position(point: Vec2<F64>) -> Text { "{point.x.round_to(6)},{point.y.round_to(6)}" }
+fn point_text(point: Vec2<F64>) -> Text { "{point.x.round_to(6)},{point.y.round_to(6)}" }
 
 fn error_text(error: F64) -> Text {
   if error.is_finite() { "{error.to_fixed(1)} m" } else { "unbounded" }
@@ -82,14 +82,14 @@ fn entries(cells: [Quality], threshold: Crossing, bands: Bands) -> List<Entry> {
   })
 
   unsafe_crossing = Entry {
-    colour: unsafe_crossing_hatch.line,
+    colour: unsafe_crossing_hatch.stripe,
     stripes: ` \\\`,
     label: "best crossing below {degrees(threshold)}",
     count: counts.unsafe_crossing,
   }
 
   out_of_reach = Entry {
-    colour: out_of_reach_hatch.line,
+    colour: out_of_reach_hatch.stripe,
     stripes: " ///",
     label: "fewer than two towers reach",
     count: counts.out_of_reach,
@@ -125,23 +125,23 @@ fn summary(map: Survey, layout: Layout) -> Text {
   unicode.format_table(rows, [])
 }
 
-fn located(map: Survey, place: CellError) -> Text {
-  "{error_text(place.error)} at {position(map.grid.centre_of(place.cell))}"
+fn located(map: Survey, found: CellError) -> Text {
+  "{error_text(found.error)} at {point_text(map.grid.centre_of(found.cell))}"
 }
 
-fn tower_line(zoom: Zoom) -> Text {
+fn tower_key(zoom: Zoom) -> Text {
   if not has_spare_pixels(zoom) { return "Towers aren't marked at zoom {zoom}." }
   "A white dot in a black ring is a tower."
 }
 
-fn area_line(zoom: Zoom) -> Text {
+fn area_key(zoom: Zoom) -> Text {
   if not has_spare_pixels(zoom) { return "The study area isn't drawn at zoom {zoom}." }
   "A teal line is the edge of the study area."
 }
 
 pub fn describe(map: Survey, layout: Layout, bands: Bands, zoom: Zoom, shows_area: Bool) -> Text {
-  area_key = if shows_area { "{area_line(zoom)}\n" } else { "" }
-  "{legend(map, layout, bands)}{tower_line(zoom)}\n{area_key}\n{summary(map, layout)}"
+  if_shown = if shows_area { "{area_key(zoom)}\n" } else { "" }
+  "{legend(map, layout, bands)}{tower_key(zoom)}\n{if_shown}\n{summary(map, layout)}"
 }
 
 pub fn describe_study(map: Survey, study: Study) -> Text {
@@ -162,7 +162,7 @@ const ranks_shown = 5
 pub fn describe_ranking(choices: [Choice]) -> Text {
   var rows: List<List<Text>> = [["Rank", "On target", "Usable", "Sites"]]
   for at, choice in choices.first_items(ranks_shown) {
-    sites = choice.sites.map(tower => position(tower.vector())).join(" ")
+    sites = choice.sites.map(site => point_text(site.vector())).join(" ")
     rows.push([
       "{at + 1}",
       choice.score.on_target.with_commas(),

@@ -5,8 +5,8 @@ pub data CellError { cell: Size, error: ExpectedError }
 
 pub data Statistics { usable: Size, best: CellError, median: ExpectedError, worst: CellError }
 
-spec fn is_on_map(place: CellError, cells: [Quality]) -> Bool {
-  place.cell < cells.size and cells[place.cell] is :usable(error) and error == place.error
+spec fn is_on_map(entry: CellError, cells: [Quality]) -> Bool {
+  entry.cell < cells.size and cells[entry.cell] is :usable(error) and error == entry.error
 }
 
 spec fn count_below(cells: [Quality], limit: F64) -> Int {
@@ -19,21 +19,21 @@ spec fn count_up_to(cells: [Quality], limit: F64) -> Int {
 
 fn usable_cells(cells: [Quality]) -> List<CellError> {
   claim result.size == cells.count(quality => not quality.is_hatched())
-  claim every place in result { is_on_map(place, cells) }
+  claim every entry in result { is_on_map(entry, cells) }
   claim every limit: F64 {
-    result.count(place => place.error < limit) == count_below(cells, limit)
+    result.count(entry => entry.error < limit) == count_below(cells, limit)
   }
 
   claim every limit: F64 {
-    result.count(place => place.error <= limit) == count_up_to(cells, limit)
+    result.count(entry => entry.error <= limit) == count_up_to(cells, limit)
   }
 
-  var places = List<CellError>()
+  var entries = List<CellError>()
   for cell, quality in cells {
-    if quality is :usable(error) { places.push(CellError { cell, error }) }
+    if quality is :usable(error) { entries.push(CellError { cell, error }) }
   }
 
-  places
+  entries
 }
 
 proof fn rank_in_order(ranked: [CellError], at: Size) {
@@ -42,8 +42,8 @@ proof fn rank_in_order(ranked: [CellError], at: Size) {
     every j in i..ranked.size { ranked[i].error <= ranked[j].error }
   }
 
-  claim ranked.count(place => place.error < ranked[at].error) <= at
-  claim ranked.count(place => place.error <= ranked[at].error) > at
+  claim ranked.count(entry => entry.error < ranked[at].error) <= at
+  claim ranked.count(entry => entry.error <= ranked[at].error) > at
 }
 
 // Returns none if every cell is hatched.
@@ -66,7 +66,7 @@ pub fn of(cells: [Quality]) -> Statistics? {
 
   var ranked = usable_cells(cells)
   if ranked.is_empty() { return none }
-  ranked.sort_by(place => place.error)
+  ranked.sort_by(entry => entry.error)
   proof rank_in_order(ranked, ranked.size / 2)
   Statistics {
     usable: ranked.size,

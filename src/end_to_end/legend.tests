@@ -136,10 +136,10 @@ type TowersOnMap = List<(TwentyMetres, TwentyMetres)> where 1 <= it.size <= 3
 type SmallZoom = Int where 1 <= it <= 20
 
 test "the legend describes a dot just when towers on the map have one" (
-  places: TowersOnMap,
+  spots: TowersOnMap,
   zoom: SmallZoom,
 ) with scenarios {
-  towers = places.map(((x, y)) => "-t {x},{y}").join(" ")
+  towers = spots.map(((x, y)) => "-t {x},{y}").join(" ")
   rest = "--range 15 --bearing-error 2 --grid 2x2 --cell-size 10 --zoom {zoom} -o map.ppm"
   with_tool(() => {
     printed = run_command("{towers} {rest}").stdout
