@@ -333,3 +333,23 @@ test "a size is refused just when it's over a limit" (
     }
   })
 }
+
+test "of several mistakes, a refusal always names the same one" with scenarios {
+  twice = "--target 75 --area '0,0 9,0 0,9 0,0 9,0 0,9'"
+  pair = "--target 75 --candidate 250,150 --candidate 250,150"
+  (mistakes, reason) = each(
+    ("--zoom 0 --show-area --show-area", "--show-area was given twice"),
+    ("--zoom 0 --show-area", "--zoom must be 1 to 1000"),
+    ("--area '0,0 9,0 0,9' --choose 1", "--area needs --target"),
+    ("--show-area --choose 1", "--show-area needs --area"),
+    ("--choose 1", "--choose needs --target"),
+    (pair, "--candidate needs --choose"),
+    ("{pair} --choose 3", "--choose is more than the number of --candidate sites"),
+    ("{pair} --choose 1", "--candidate is on the same spot as another"),
+    ("{twice} --candidate 250,150 --choose 1", "--candidate is on the same spot as a tower"),
+    ("{twice} --grid 9000x9000", repeats_an_edge),
+    ("--target 75 --area '0,0 9,0 0,9' --grid 5000x5000 --zoom 5", too_many_pixels),
+  )
+
+  with_tool(() => check_refusal(layout_with(mistakes), reason))
+}
