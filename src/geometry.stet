@@ -47,6 +47,19 @@ pub fn Place.at(point: Vec2<F64>) -> Place {
 
 pub fn Position.place(self) -> Place { Place.at(@vector()) }
 
+// Whether this and any of the others are the same to the nearest micrometre.
+pub fn Position.shares_spot_with(self, others: [Position]) -> Bool {
+  others.any(other => other.place() == @place())
+}
+
+pub fn are_apart(positions: [Position]) -> Bool {
+  for at, position in positions {
+    if position.shares_spot_with(positions[..at]) { return false }
+  }
+
+  true
+}
+
 pub data Offset { east: Micrometres, north: Micrometres }
 
 pub fn Position.offset_to(self, point: Vec2<F64>) -> Offset {

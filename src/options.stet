@@ -3,11 +3,11 @@ import cli
 import system { Setting }
 import ./area { Area }
 import ./boundary
-import ./geometry { Length, Position }
+import ./geometry { Length, Position, are_apart }
 import ./layout { Degrees, Layout, Terrain }
 import ./palette { Bands }
 import ./picture { Zoom }
-import ./ranking { Choice, are_apart }
+import ./ranking { Choice }
 import ./study { Study }
 import ./survey { Grid, Side }
 
@@ -38,7 +38,8 @@ pub data Options {
     candidates.is_empty() or choose is not none, "--candidate needs --choose",
     (choose else 0) <= candidates.size, "--choose is more than the number of --candidate sites",
     are_apart(candidates), "--candidate is on the same spot as another",
-    not any_shares_spot(candidates, towers), "--candidate is on the same spot as a tower",
+    not candidates.any(site => site.shares_spot_with(towers)),
+    "--candidate is on the same spot as a tower",
     not (area is some(outline) and outline.area().repeats_an_edge()),
     "--area goes from one corner straight to another more than once in the same direction",
     grid.cells() <= max_cells, "--grid can have at most 25,000,000 cells",
@@ -60,10 +61,6 @@ pub type Candidates = List<Position>
   where it.size <= max_candidates, "can be given at most 20 times"
 
 pub type ChoiceSize = Int where 1 <= it <= max_candidates
-
-fn any_shares_spot(sites: [Position], others: [Position]) -> Bool {
-  sites.any(site => others.any(other => other.place() == site.place()))
-}
 
 pub Options is cli.Cli {
   towers as "-t --tower X,Y",

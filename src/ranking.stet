@@ -4,7 +4,7 @@ part proofs/ranking
 import parallel
 import vectors { Vec2 }
 import ./coverage { Coverage, are_fixed, are_picks, picked, the_count_is_right }
-import ./geometry { Position }
+import ./geometry { Position, are_apart }
 import ./layout { Layout, a_pair_ignores_other_masts, one_pair_is_enough }
 import ./study { Score, Study }
 import ./survey { Grid, Survey }
@@ -31,10 +31,6 @@ fn combinations(total: Size, count: Size) -> List<List<Size>> {
   taking = shorter.map(picks => picks + [last])
   proof both_halves_are_complete(total, count, skipping, shorter, taking)
   skipping + taking
-}
-
-pub fn are_apart(candidates: [Position]) -> Bool {
-  Set.of(candidates.map(site => site.place())).size == candidates.size
 }
 
 fn in_order(candidates: [Position]) -> List<Position> {
