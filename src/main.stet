@@ -2,7 +2,7 @@
 import cli
 import io
 import ./boundary
-import ./options { Options }
+import ./job { read_job }
 import ./picture
 import ./ppm
 import ./ranking
@@ -93,39 +93,28 @@ fn main() -> u8 {
     last ranking.rank returned ranked and identical(ranked, described)
   }
 
-  if options.repeats_show_area(Env.args()) {
-    return cli.report(cli.invalid("fixmap", "--show-area was given twice"))
-  }
-
-  given = cli.read<Options>("fixmap", reject_repeats: true) catch e { return cli.report(e) }
-  study = given.study()
-  if study is some(wanted) and wanted.cells.is_empty() {
-    return cli.report(cli.invalid("fixmap", "--area doesn't hold the centre of any cell"))
-  }
+  job = read_job() catch e { return cli.report(e) }
 
   // This comes after every refusal, so that a wrong option exits with 2 whatever --out is.
-  check_can_save(given.out.path()) catch e { return io.report(1, "fixmap: {e}") }
+  check_can_save(job.out) catch e { return io.report(1, "fixmap: {e}") }
 
-  choices = given.rank_choices(study)
-  layout = if choices.first() is some(best) {
-    given.layout().joined_by(best.sites)
+  choices = if job.shortlist is some(shortlist) and job.study is some(study) {
+    some(ranking.rank(job.layout, shortlist.candidates, shortlist.count, job.grid, study))
   } else {
-    given.layout()
+    none
   }
 
-  bands = given.bands()
-  map = Survey(layout, given.map_grid())
-  line = given.area_line()
-  bytes = ppm.encode(picture.draw(map, layout.towers, bands, given.zoom, line))
+  layout = if choices is some(ranked) { job.layout.joined_by(ranked[0].sites) } else { job.layout }
+  map = Survey(layout, job.grid)
+  line = job.shown_area.map(area => boundary.line_around(area, job.grid, job.zoom))
+  bytes = ppm.encode(picture.draw(map, layout.towers, job.bands, job.zoom, line))
 
   // Unlike io.save, this refuses /dev/stdout, where the legend would run on from the pixels.
-  io.save_with(given.out.path(), fill: add => add(bytes)) catch e {
-    return io.report(1, "fixmap: {e}")
-  }
+  io.save_with(job.out, fill: add => add(bytes)) catch e { return io.report(1, "fixmap: {e}") }
 
-  var printed = report.describe(map, layout, bands, given.zoom, line is not none)
-  if study is some(wanted) { printed.add("\n{report.describe_study(map, wanted)}") }
-  if not choices.is_empty() { printed.add("\n{report.describe_ranking(choices)}") }
+  var printed = report.describe(map, layout, job.bands, job.zoom, line is not none)
+  if job.study is some(study) { printed.add("\n{report.describe_study(map, study)}") }
+  if choices is some(ranked) { printed.add("\n{report.describe_ranking(ranked)}") }
   io.write_stdout(printed) catch e {
     return io.report(1, "fixmap: the map was saved, but the legend was lost: {e}")
   }

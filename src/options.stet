@@ -1,14 +1,11 @@
-// The command line.
+// The options of the command line, and how each value is written. job.stet checks them together.
 import cli
 import system { Setting }
 import ./area { Area }
-import ./boundary
-import ./geometry { Length, Position, are_apart }
+import ./geometry { Length, Position }
 import ./layout { Degrees, Layout, Terrain }
 import ./palette { Bands }
 import ./picture { Zoom }
-import ./ranking { Choice }
-import ./study { Study }
 import ./survey { Grid, Side }
 
 // Maps the expected error of radio fixes from a layout of towers. Lengths are in metres, and angles
@@ -32,19 +29,6 @@ pub data Options {
   choose: ChoiceSize?,         // how many candidates to pick, by the target
   out: cli.File,               // the PPM file to write
 }
-  where area is none or target is not none, "--area needs --target",
-    not show_area or area is not none, "--show-area needs --area",
-    choose is none or target is not none, "--choose needs --target",
-    candidates.is_empty() or choose is not none, "--candidate needs --choose",
-    (choose else 0) <= candidates.size, "--choose is more than the number of --candidate sites",
-    are_apart(candidates), "--candidate is on the same spot as another",
-    not candidates.any(site => site.shares_spot_with(towers)),
-    "--candidate is on the same spot as a tower",
-    not (area is some(outline) and outline.area().repeats_an_edge()),
-    "--area goes from one corner straight to another more than once in the same direction",
-    grid.cells() <= max_cells, "--grid can have at most 25,000,000 cells",
-    grid.cells() * zoom * zoom <= max_pixels,
-    "--zoom would make a picture of more than 400,000,000 pixels"
 
 // std/cli's `reject_repeats` lets a flag be repeated, so this counts the only one. Like std/cli, it
 // stops at a request for help. None of these words can be a value, since they start with a dash.
@@ -53,8 +37,6 @@ pub fn repeats_show_area(arguments: [Setting]) -> Bool {
   arguments[..help else arguments.size].count(word => word == "--show-area") > 1
 }
 
-const max_cells = 25_000_000
-const max_pixels = 400_000_000
 const max_candidates = 20
 
 pub type Candidates = List<Position>
@@ -83,6 +65,8 @@ pub type MinAngle = Decimal(1) where 0 <= it <= 90, "must be from 0 to 90 degree
 
 pub data Outline { corners: List<Position> }
 
+pub fn Outline.area(self) -> Area { Area(@corners.map(corner => corner.place())) }
+
 pub Outline is Shown {
   fn text(self) -> Text { @corners.map(corner => "{corner}").join(" ") }
 }
@@ -99,8 +83,6 @@ pub Outline is FromText {
 }
 
 pub data GridSize { columns: Side, rows: Side }
-
-fn GridSize.cells(self) -> Int { @columns * @rows }
 
 pub GridSize is Shown {
   fn text(self) -> Text { "{@columns}x{@rows}" }
@@ -131,25 +113,3 @@ pub fn Options.map_grid(self) -> Grid {
 }
 
 pub fn Options.bands(self) -> Bands { Bands { width: @band_width } }
-
-fn Outline.area(self) -> Area { Area(@corners.map(corner => corner.place())) }
-
-// Returns none if there's no target.
-pub fn Options.study(self) -> Study? {
-  target = try @target
-  Study(@map_grid(), @area.map(outline => outline.area()), target)
-}
-
-// Says which pixels are on the study area's line, or returns none if it isn't to be shown.
-pub fn Options.area_line(self) -> List<Bool>? {
-  if not @show_area { return none }
-  @area.map(outline => boundary.line_around(outline.area(), @map_grid(), @zoom))
-}
-
-// Returns the choices with the best first, or an empty list if there's nothing to choose.
-pub fn Options.rank_choices(self, study: Study?) -> List<Choice> {
-  proved require if study is some(wanted) { wanted.fits(@map_grid()) }
-
-  (some(count), some(wanted)) = (@choose, study) else return []
-  ranking.rank(@layout(), @candidates, count, @map_grid(), wanted)
-}
