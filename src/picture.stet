@@ -1,71 +1,13 @@
 // Paints a survey, with each cell as a square of pixels.
 import parallel
 import vectors { Vec2, vec2 }
-import ./fix { Quality }
 import ./geometry { Position }
-import ./palette { Bands, shades }
+import ./palette { Bands, paint, shows, teal, tower_dot, tower_ring }
 import ./ppm { Colour, Image }
 import ./survey { Grid, Survey }
 
 // The pixels along a cell's side. This limit keeps a picture's size in bytes within an Int.
 pub type Zoom = Int where 1 <= it <= 1000
-
-pub data Hatch { stripe: Colour, ground: Colour }
-
-pub const out_of_reach_hatch = Hatch {
-  stripe: Colour { red: 170, green: 170, blue: 170 },
-  ground: Colour { red: 232, green: 232, blue: 232 },
-}
-
-pub const unsafe_crossing_hatch = Hatch {
-  stripe: Colour { red: 60, green: 96, blue: 150 },
-  ground: Colour { red: 190, green: 210, blue: 235 },
-}
-
-// `across` counts pixels across the stripes.
-fn Hatch.colour_at(self, across: Int) -> Colour {
-  if across.floor_mod(8) < 2 { @stripe } else { @ground }
-}
-
-spec fn Hatch.has(self, colour: Colour) -> Bool { colour == @stripe or colour == @ground }
-
-// Whether a pixel of this colour tells the truth about its cell.
-pub spec fn shows(colour: Colour, quality: Quality, bands: Bands) -> Bool {
-  out_of_reach_hatch.has(colour) == (quality is :out_of_reach)
-    and unsafe_crossing_hatch.has(colour) == (quality is :unsafe_crossing)
-    and if quality is :usable(error) { colour == bands.colour_of(error) } else { true }
-}
-
-// The two hatchings slope opposite ways, so that they differ in grey too.
-fn paint(quality: Quality, bands: Bands, x: Size, y: Size) -> Colour {
-  claim shows(result, quality, bands)
-
-  match quality {
-    :out_of_reach => out_of_reach_hatch.colour_at(x + y)
-    :unsafe_crossing => unsafe_crossing_hatch.colour_at(x - y)
-    :usable(error) => bands.colour_of(error)
-  }
-}
-
-// A tower is a dot in a ring, which shows against both light and dark cells.
-const tower_dot = Colour { red: 255, green: 255, blue: 255 }
-const tower_ring = Colour { red: 0, green: 0, blue: 0 }
-
-const teal = Colour { red: 0, green: 168, blue: 160 }
-
-// Whatever a pixel shows, it can't be taken for a tower, the study area's line or another kind of
-// cell.
-pub proof fn a_colour_has_one_meaning(colour: Colour, a: Quality, b: Quality, bands: Bands) {
-  require shows(colour, a, bands)
-
-  claim colour != tower_dot and colour != tower_ring and colour != teal
-  claim shades.has(colour) == not a.is_hatched()
-  claim shows(colour, b, bands) == match a {
-    :out_of_reach => b is :out_of_reach
-    :unsafe_crossing => b is :unsafe_crossing
-    :usable(error) => b is :usable(other) and bands.shade_of(other) == bands.shade_of(error)
-  }
-}
 
 // Returns where a tower is, in pixels from the picture's top left corner.
 fn mark_centre(tower: Position, grid: Grid, zoom: Zoom) -> Vec2<F64> {

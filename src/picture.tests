@@ -1,4 +1,5 @@
 import ./layout { Layout }
+import ./palette { Hatch, out_of_reach_hatch, unsafe_crossing_hatch }
 import ./samples { hills, layout_of, tower_at }
 
 const bands = Bands { width: 10.0 }
@@ -44,21 +45,6 @@ test "each hatching slopes the way that the legend draws it" {
     == ["##......#", ".##......", "..##.....", "...##...."]
 }
 
-fn channel_gap(a: u8, b: u8) -> Int { (Int(a) - Int(b)).abs() }
-
-fn gap(a: Colour, b: Colour) -> Int {
-  channel_gap(a.red, b.red) + channel_gap(a.green, b.green) + channel_gap(a.blue, b.blue)
-}
-
-// A small cell may hold only one of its hatching's colours, so merely unequal ones wouldn't do.
-test "a hatching's colours are plainly apart from each other, and from every shade" {
-  hatch = each(out_of_reach_hatch, unsafe_crossing_hatch)
-  expect gap(hatch.stripe, hatch.ground) >= 150
-  for shade in shades {
-    expect gap(shade, hatch.stripe) >= 60 and gap(shade, hatch.ground) >= 60
-  }
-}
-
 test "a tower is marked where it stands, and nothing further off changes" {
   map = Survey(valley, grid)
   plain = draw(map, [], bands, 10)
@@ -94,13 +80,6 @@ test "a tower's mark never hides a whole cell" {
   for cell in 0..map.cells.size {
     expect colours_in(marked, zoom, cell % 10, cell / 10)
       .has_any(colours_in(plain, zoom, cell % 10, cell / 10))
-  }
-}
-
-test "the line is plainly apart from every shade, hatching and mark" {
-  hatch = each(out_of_reach_hatch, unsafe_crossing_hatch)
-  for colour in shades[..] + [hatch.stripe, hatch.ground, tower_dot, tower_ring] {
-    expect gap(colour, teal) >= 120
   }
 }
 

@@ -4,8 +4,10 @@ import unicode
 import vectors { Vec2 }
 import ./fix { Crossing, Quality }
 import ./layout { Layout }
-import ./palette { Bands, Shade, band_count, shades }
-import ./picture { Zoom, has_spare_pixels, out_of_reach_hatch, shows, unsafe_crossing_hatch }
+import ./palette {
+  Bands, Shade, band_count, out_of_reach_hatch, shades, shows, unsafe_crossing_hatch,
+}
+import ./picture { Zoom, has_spare_pixels }
 import ./ppm { Colour }
 import ./ranking { Choice }
 import ./statistics { CellError }
