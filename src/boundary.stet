@@ -3,8 +3,7 @@
 import big { Integer }
 import ./area { Area }
 import ./geometry { Place }
-import ./picture { Zoom }
-import ./survey { Grid }
+import ./survey { Grid, Zoom }
 
 // Measured from the centre of the top left pixel, with y running down.
 data Point { x: Integer, y: Integer }

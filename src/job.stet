@@ -5,9 +5,8 @@ import ./geometry { Position, are_apart }
 import ./layout { Layout }
 import ./options { ChoiceSize, Options }
 import ./palette { Bands }
-import ./picture { Zoom }
 import ./study { Study }
-import ./survey { Grid }
+import ./survey { Grid, Zoom }
 
 const max_cells = 25_000_000
 const max_pixels = 400_000_000

@@ -5,8 +5,7 @@ import ./area { Area }
 import ./geometry { Length, Position }
 import ./layout { Degrees, Layout, Terrain }
 import ./palette { Bands }
-import ./picture { Zoom }
-import ./survey { Grid, Side }
+import ./survey { Grid, Side, Zoom }
 
 // Maps the expected error of radio fixes from a layout of towers. Lengths are in metres, and angles
 // in degrees. X runs east and Y runs north, from the map's south-west corner.

@@ -1,5 +1,6 @@
 import ./layout { Layout }
-import ./palette { Hatch, out_of_reach_hatch, unsafe_crossing_hatch }
+import ./palette { Hatch, out_of_reach_hatch, teal, tower_dot, tower_ring, unsafe_crossing_hatch }
+import ./ppm { Colour }
 import ./samples { hills, layout_of, tower_at }
 
 const bands = Bands { width: 10.0 }

@@ -4,15 +4,15 @@ import unicode
 import vectors { Vec2 }
 import ./fix { Crossing, Quality }
 import ./layout { Layout }
+import ./overlay { has_spare_pixels }
 import ./palette {
   Bands, Shade, band_count, out_of_reach_hatch, shades, shows, unsafe_crossing_hatch,
 }
-import ./picture { Zoom, has_spare_pixels }
 import ./ppm { Colour }
 import ./ranking { Choice }
 import ./statistics { CellError }
 import ./study { Study }
-import ./survey { Survey }
+import ./survey { Survey, Zoom }
 
 // How many cells each line of the legend stands for.
 data Tally { by_shade: [Int; 9], unsafe_crossing: Int, out_of_reach: Int }

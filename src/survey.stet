@@ -6,8 +6,10 @@ import ./fix { Quality }
 import ./geometry { Length, Place }
 import ./layout { Layout }
 
-// This limit keeps a picture's size in bytes within an Int.
+// These count the cells along a grid's side, and the pixels along a cell's. Their limits keep a
+// picture's size in bytes within an Int.
 pub type Side = Int where 1 <= it <= 1_000_000
+pub type Zoom = Int where 1 <= it <= 1000
 
 // Square cells, with the grid's south-west corner at (0, 0). They're numbered like a picture's
 // pixels, in rows from the north-west corner.
