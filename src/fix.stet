@@ -1,4 +1,6 @@
 // Judges the fix that a set of bearings gives at one point. Lengths are in metres.
+part proofs/fix
+
 import vectors { Vec2 }
 import extra/space
 
@@ -118,28 +120,4 @@ pub fn assess(bearings: [Bearing], spread: F64, threshold: Crossing) -> Quality 
   }
 
   if best is some(error) { :usable(error) } else { :unsafe_crossing }
-}
-
-// Whether `after` is in reach wherever `before` is, and usable with no larger an error.
-pub spec fn is_no_worse(after: Quality, before: Quality) -> Bool {
-  match before {
-    :out_of_reach => true
-    :unsafe_crossing => after is not :out_of_reach
-    :usable(error) => after is :usable(new_error) and new_error <= error
-  }
-}
-
-pub proof fn another_bearing_is_never_worse(
-  fewer: [Bearing],
-  more: [Bearing],
-  at: Size,
-  spread: F64,
-  threshold: Crossing,
-) {
-  require at < more.size, identical(fewer, more.without(at))
-
-  claim if assess(fewer, spread, threshold) returns before
-      and assess(more, spread, threshold) returns after {
-    is_no_worse(after, before)
-  }
 }

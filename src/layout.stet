@@ -1,5 +1,7 @@
 // A proposed layout of towers in a valley, and the quality of a fix at any point of it. Lengths are
 // in metres, x runs east and y runs north.
+part proofs/layout
+
 import vectors { Vec2 }
 import extra/perlin
 import extra/space
@@ -91,113 +93,4 @@ pub fn Layout.meet_within(self, first: Bearing?, second: Bearing?, limit: F64) -
     and second is some(b)
     and fix.crossing_of(a, b) >= @threshold
     and fix.expected_error(a, b, @bearing_error.to_radians()) <= limit
-}
-
-pub spec fn Layout.pair_fixes(
-  self,
-  a: Position,
-  b: Position,
-  point: Vec2<F64>,
-  limit: F64,
-) -> Bool {
-  @meet_within(@bearing_from(a, point), @bearing_from(b, point), limit)
-}
-
-pub spec fn Layout.any_pair_fixes(self, masts: [Position], point: Vec2<F64>, limit: F64) -> Bool {
-  any j in 0..masts.size {
-    any i in 0..j { @pair_fixes(masts[i], masts[j], point, limit) }
-  }
-}
-
-// Filtering keeps the order, so the pairs that are left are the pairs whose items are both kept.
-proof fn pairs_of_filter<T: Exact>(xs: [T], keep: fn(T) -> Bool, is_good: fn(T, T) -> Bool) {
-  spec kept = xs.filter(keep)
-  claim (any j in 0..kept.size {
-    any i in 0..j { is_good(kept[i], kept[j]) }
-  })
-    == any j in 0..xs.size {
-      any i in 0..j { keep(xs[i]) and keep(xs[j]) and is_good(xs[i], xs[j]) }
-    }
-}
-
-// A point is within a limit just when some two of the towers would put it there by themselves.
-pub proof fn one_pair_is_enough(layout: Layout, point: Vec2<F64>, limit: F64) {
-  claim if layout.quality_at(point) returns quality {
-    quality.is_within(limit) == layout.any_pair_fixes(layout.towers, point, limit)
-  }
-
-  near = layout.towers.filter(tower => layout.reaches(tower, point))
-  bearings = layout.bearings_of(point)
-  prove bearings.size == near.size
-  prove every i in 0..near.size {
-    identical(bearings[i], layout.terrain.bearing(near[i], point))
-  }
-
-  prove every i in 0..near.size { layout.reaches(near[i], point) }
-  prove every j in 0..near.size {
-    every i in 0..j {
-      layout.pair_fixes(near[i], near[j], point, limit)
-        == layout.meet_within(bearings[i], bearings[j], limit)
-    }
-  }
-
-  prove layout.quality_at(point).is_within(limit) == any j in 0..bearings.size {
-    any i in 0..j { layout.meet_within(bearings[i], bearings[j], limit) }
-  }
-
-  prove layout.quality_at(point).is_within(limit) == layout.any_pair_fixes(near, point, limit)
-  pairs_of_filter(
-    layout.towers,
-    tower => layout.reaches(tower, point),
-    (a, b) => layout.pair_fixes(a, b, point, limit),
-  )
-}
-
-pub proof fn a_pair_ignores_other_masts(
-  more: Layout,
-  layout: Layout,
-  masts: [Position],
-  point: Vec2<F64>,
-  limit: F64,
-) {
-  require more.extends(layout, masts)
-
-  claim more.any_pair_fixes(more.towers, point, limit)
-    == layout.any_pair_fixes(layout.towers + masts, point, limit)
-
-  prove every a in more.towers {
-    every b in more.towers {
-      more.pair_fixes(a, b, point, limit) == layout.pair_fixes(a, b, point, limit)
-    }
-  }
-}
-
-// `more` is `layout` with one more tower, anywhere in its list.
-pub proof fn another_tower_is_never_worse(
-  layout: Layout,
-  more: Layout,
-  at: Size,
-  point: Vec2<F64>,
-) {
-  require at < more.towers.size,
-    identical(layout, Layout { ..more, towers: more.towers.without(at) })
-
-  claim if layout.quality_at(point) returns before and more.quality_at(point) returns after {
-    fix.is_no_worse(after, before)
-  }
-
-  (earlier, added, later) = (more.towers[..at], more.towers[at], more.towers[at + 1..])
-  (fewer_bearings, more_bearings) = (layout.bearings_of(point), more.bearings_of(point))
-  prove identical(more.towers, earlier + [added] + later)
-  prove identical(layout.towers, earlier + later)
-  filter_join(earlier, later, tower => more.reaches(tower, point))
-  filter_join(earlier + [added], later, tower => more.reaches(tower, point))
-  filter_join(earlier, [added], tower => more.reaches(tower, point))
-  if more.reaches(added, point) {
-    index = earlier.filter(tower => more.reaches(tower, point)).size
-    spread = more.bearing_error.to_radians()
-    fix.another_bearing_is_never_worse(fewer_bearings, more_bearings, index, spread, more.threshold)
-  } else {
-    prove identical(fewer_bearings, more_bearings)
-  }
 }

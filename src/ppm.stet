@@ -1,4 +1,5 @@
 // Writes pictures as binary PPM (P6).
+part proofs/ppm
 
 pub data Colour { red: u8, green: u8, blue: u8 }
 
@@ -25,16 +26,6 @@ pub spec fn keeps_its_promise(file: [u8], width: Int, height: Int) -> Bool {
 
 spec fn header_bytes(width: Int, height: Int) -> [u8] {
   "P6\n" + decimal(width) + " " + decimal(height) + "\n255\n"
-}
-
-proof fn header_reads_back(file: [u8], width: Size, height: Size) {
-  require file.starts_with(header_bytes(width, height))
-  require file.size - header_bytes(width, height).size == 3 * width * height
-
-  claim keeps_its_promise(file, width, height)
-
-  number_reads_back_at(file, 3, width)
-  number_reads_back_at(file, 4 + decimal(width).size, height)
 }
 
 pub fn encode(image: Image) -> List<u8> uses nothing {

@@ -1,4 +1,6 @@
 // The best, median and worst errors of the cells that aren't hatched.
+part proofs/statistics
+
 import ./fix { ExpectedError, Quality }
 
 pub data CellError { cell: Size, error: ExpectedError }
@@ -34,16 +36,6 @@ fn usable_cells(cells: [Quality]) -> List<CellError> {
   }
 
   entries
-}
-
-proof fn rank_in_order(ranked: [CellError], at: Size) {
-  require at < ranked.size
-  require every i in 0..ranked.size {
-    every j in i..ranked.size { ranked[i].error <= ranked[j].error }
-  }
-
-  claim ranked.count(entry => entry.error < ranked[at].error) <= at
-  claim ranked.count(entry => entry.error <= ranked[at].error) > at
 }
 
 // Returns none if every cell is hatched.

@@ -1,4 +1,4 @@
-// Why no choice is missed, and each has the score that a survey would give it.
+// Why no choice is missed, each has the score that a survey would give it, and the first is best.
 part of ranking
 
 proof fn last_pick_is_high_enough(picks: [Size], total: Int) {
@@ -120,5 +120,34 @@ proof fn the_score_is_right(
       cell => map.cells.get(cell) is some(:usable(error)) and error <= F64.infinity(),
       cell => map.cells.get(cell) is some(:usable(_)),
     )
+  }
+}
+
+// Whichever `count` candidates are surveyed, they put no more on target than the first choice does.
+pub proof fn no_choice_beats_the_first(
+  layout: Layout,
+  candidates: [Position],
+  grid: Grid,
+  study: Study,
+  picks: List<Size>,
+) {
+  require picks.size > 0,
+    are_picks(picks, candidates.size),
+    picks.size <= candidates.size,
+    are_apart(candidates),
+    study.fits(grid)
+
+  claim if rank(layout, candidates, picks.size, grid, study) returns ranked
+      and Survey(layout.joined_by(picked(in_order(candidates), picks)), grid) returns other
+      and Survey(layout.joined_by(ranked[0].sites), grid) returns first
+      and study.score(other) returns other_score
+      and study.score(first) returns first_score {
+    other_score.on_target <= first_score.on_target
+  }
+
+  ranked = rank(layout, candidates, picks.size, grid, study)
+  if ranked.find_where(choice => choice.picks == picks) is some(at) {
+    prove study.is_score_of(Survey(layout.joined_by(ranked[at].sites), grid), ranked[at].score)
+    prove study.is_score_of(Survey(layout.joined_by(ranked[0].sites), grid), ranked[0].score)
   }
 }
