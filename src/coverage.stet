@@ -7,6 +7,7 @@ import parallel
 import vectors { Vec2 }
 import ./geometry { Position }
 import ./layout { Layout, one_pair_is_enough }
+import ./proofs/pairs { pairs_of_join }
 
 // If `i < j`, this is whether those two candidates fix the point. If they're the same, it's whether
 // the point is fixed once that one candidate has joined the towers.

@@ -7,6 +7,7 @@ import extra/perlin
 import extra/space
 import ./fix { Bearing, Crossing, Quality }
 import ./geometry { Length, Position }
+import ./proofs/pairs { any_pair, pairs_of_filter }
 
 pub type Degrees = F64 where 0.0 <= it <= 90.0, "must be from 0 to 90 degrees"
 

@@ -39,23 +39,6 @@ proof fn a_pair_is_in_the_table(
   }
 }
 
-spec fn any_pair<T: Exact>(xs: [T], is_good: fn(T, T) -> Bool) -> Bool {
-  any j in 0..xs.size {
-    any i in 0..j { is_good(xs[i], xs[j]) }
-  }
-}
-
-proof fn pairs_of_join<T: Exact>(xs: [T], ys: [T], is_good: fn(T, T) -> Bool) {
-  claim any_pair(xs + ys, is_good)
-    == (any_pair(xs, is_good) or any_pair(ys, is_good) or any y in ys {
-      any x in xs { is_good(x, y) }
-    })
-
-  both = xs + ys
-  prove every i in 0..xs.size { identical(both[i], xs[i]) }
-  prove every j in 0..ys.size { identical(both[xs.size + j], ys[j]) }
-}
-
 proof fn count_by_position(flags: [Bool], size: Int, f: fn(Int) -> Bool) {
   require flags.size <= size, every at in 0..size { f(at) == (at < flags.size and flags[at]) }
 

@@ -12,20 +12,7 @@ pub spec fn Layout.pair_fixes(
 }
 
 pub spec fn Layout.any_pair_fixes(self, masts: [Position], point: Vec2<F64>, limit: F64) -> Bool {
-  any j in 0..masts.size {
-    any i in 0..j { @pair_fixes(masts[i], masts[j], point, limit) }
-  }
-}
-
-// Filtering keeps the order, so the pairs that are left are the pairs whose items are both kept.
-proof fn pairs_of_filter<T: Exact>(xs: [T], keep: fn(T) -> Bool, is_good: fn(T, T) -> Bool) {
-  spec kept = xs.filter(keep)
-  claim (any j in 0..kept.size {
-    any i in 0..j { is_good(kept[i], kept[j]) }
-  })
-    == any j in 0..xs.size {
-      any i in 0..j { keep(xs[i]) and keep(xs[j]) and is_good(xs[i], xs[j]) }
-    }
+  any_pair(masts, (a, b) => @pair_fixes(a, b, point, limit))
 }
 
 // A point is within a limit just when some two of the towers would put it there by themselves.
@@ -49,9 +36,8 @@ pub proof fn one_pair_is_enough(layout: Layout, point: Vec2<F64>, limit: F64) {
     }
   }
 
-  prove layout.quality_at(point).is_within(limit) == any j in 0..bearings.size {
-    any i in 0..j { layout.meet_within(bearings[i], bearings[j], limit) }
-  }
+  prove layout.quality_at(point).is_within(limit)
+    == any_pair(bearings, (a, b) => layout.meet_within(a, b, limit))
 
   prove layout.quality_at(point).is_within(limit) == layout.any_pair_fixes(near, point, limit)
   pairs_of_filter(
