@@ -52,11 +52,6 @@ pub spec fn Survey.is_of(self, layout: Layout, grid: Grid) -> Bool {
 
 // Judges each cell at its centre.
 pub fn Survey.new(layout: Layout, grid: Grid) -> Survey uses nothing {
-  claim identical(result.grid, grid)
-  claim every cell, quality in result.cells {
-    identical(quality, layout.quality_at(grid.centre_of(cell)))
-  }
-
   claim result.is_of(layout, grid)
 
   cells =
