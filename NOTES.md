@@ -28,8 +28,8 @@
 Cells:
 - Lengths and positions are compared to the nearest micrometre. That goes for the range, for how far
   a cell's centre is east and north of a tower, and for the centres, corners and border that decide
-  the study area. It also decides the order of sites, and whether two are on the same spot, but a
-  chosen mast still stands exactly where it was given.
+  the study area or refuse its outline. It also decides the order of sites, and whether two are on
+  the same spot, but a chosen mast still stands exactly where it was given.
 - A layout may have fewer than two towers, and towers may share a spot or stand off the map.
 - A tower reaches a cell whose centre is at exactly its range. Hills don't block a signal.
 - A crossing angle is the acute one between two bent bearings, rounded to the nearest tenth of a
