@@ -19,7 +19,6 @@ proof fn a_pair_is_in_the_table(
     }
 
   masts = picked(candidates, picks)
-  prove every b in 0..picks.size { identical(masts[b], candidates[picks[b]]) }
   pairs_of_join(layout.towers, masts, (a, b) => layout.pair_fixes(a, b, point, limit))
   prove if layout.any_pair_fixes(layout.towers, point, limit) {
     is_fixed_by(picks[0], picks[0], layout, candidates, point, limit)

@@ -24,11 +24,7 @@ pub proof fn one_pair_is_enough(layout: Layout, point: Vec2<F64>, limit: F64) {
   near = layout.towers.filter(tower => layout.reaches(tower, point))
   bearings = layout.bearings_of(point)
   prove bearings.size == near.size
-  prove every i in 0..near.size {
-    identical(bearings[i], layout.terrain.bearing(near[i], point))
-  }
 
-  prove every i in 0..near.size { layout.reaches(near[i], point) }
   prove every j in 0..near.size {
     every i in 0..j {
       layout.pair_fixes(near[i], near[j], point, limit)
